@@ -1,0 +1,14 @@
+# Notes
+
+## Open questions
+- **May the score get worse when the request rules out the current sites?** With fewer vans, or a new pin and no spare van, the spec's "never gets worse" can clash with its "exactly the requested number, including every pinned one". The number and the pins win. The sites that are missed least are given up, and the swaps never make it worse from there.
+- **What is the extra cost of a long wait?** The spec gives no formula. The caller gives a target time and a penalty, and each unit of time past the target costs that much extra.
+- **Are whole numbers enough?** Times and callouts are 32-bit whole numbers in units of the caller's choice, so that scores compare exactly. A fractional forecast has to be scaled, say to callouts a year.
+
+## Rules that must always hold
+1. I get exactly as many sites as I asked for, all different, and every site that I pinned is among them.
+2. Each area's first van is its nearest, and its backup is the nearest of the others.
+3. If there are vans enough for my current sites and my pins, the new plan never scores worse than my current one.
+4. When the search says that it's finished, moving any one unpinned van to a free site wouldn't improve the score.
+5. The score that I'm told is the true score of the sites that I'm given.
+6. A request that makes sense is always answered. Any other is refused, and leaves my plan as it was.

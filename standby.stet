@@ -1,0 +1,1 @@
+// Chooses the sites where patrol vans should wait for breakdowns.
