@@ -1,0 +1,58 @@
+// The caller's travel times and callouts, and the definition of a score that all the claims use.
+
+// A travel time, in any unit as long as it's always the same one.
+pub type Time = u32
+
+// Sites and areas are numbered from 0.
+pub data Region {
+  site_count: Int,
+  // A row for each site, one after another, with its travel time to each area.
+  times: [Time],
+  // The callouts that are expected in each area.
+  callouts: [u32],
+  // A wait is long if it's more than this.
+  target: Time,
+  // What each unit of time past the target costs, on top of the 1 that any unit costs.
+  penalty: u16,
+}
+
+pub spec fn Region.time(self, site: Int, area: Int) -> Int {
+  claim 0 <= result <= @slowest()
+
+  @times.get(site * @callouts.size + area) else 0
+}
+
+pub spec fn Region.slowest(self) -> Int { @times.max() else 0 }
+
+// How long an area waits for the nearest of some sites. With no sites it counts as the slowest
+// time in the matrix, so that adding a site never makes a wait longer.
+pub spec fn Region.wait(self, sites: [Int], area: Int) -> Int {
+  claim 0 <= result <= @slowest()
+  claim every site in sites { result <= @time(site, area) }
+  claim sites.is_empty() or any site in sites { result == @time(site, area) }
+
+  last = sites.last() else return @slowest()
+  min(@wait(sites[..sites.size - 1], area), @time(last, area))
+}
+
+// What an area adds to the score if its callouts wait this long.
+pub spec fn Region.cost(self, area: Int, wait: Int) -> Int {
+  Int(@callouts.get(area) else 0) * (wait + @penalty * max(wait - @target, 0))
+}
+
+// The weighted response time of some sites. Lower is better.
+pub spec fn Region.score(self, sites: [Int]) -> Int {
+  range_list(0, @callouts.size).sum(area => @cost(area, @wait(sites, area)))
+}
+
+pub spec fn Region.has_sites(self, sites: [Int]) -> Bool {
+  every site in sites { 0 <= site < @site_count }
+}
+
+// The matrix is whole, and the score would fit in an Int even if every area had the slowest wait.
+pub spec fn Region.is_valid(self) -> Bool {
+  @site_count > 0
+    and @callouts.size > 0
+    and @times.size == @site_count * @callouts.size
+    and @score([]) <= Int.max_value()
+}

@@ -1,0 +1,55 @@
+// Checks a region once, so that the search can look up times and add up costs with no more checks.
+
+must not panic
+
+import ./refusal { Refusal }
+import ./region { Region, Time }
+
+pub type Scorer { pub readonly region: Region, pub readonly slowest: Time }
+  claim @region.is_valid()
+  claim @slowest == @region.slowest()
+
+pub fn Scorer.new(region: Region) -> Scorer fails Refusal {
+  claim succeeds == region.is_valid()
+  claim if succeeds { identical(result.region, region) }
+
+  if region.site_count <= 0 or region.callouts.is_empty() { fail :empty_region }
+  if region.site_count.checked_mul(region.callouts.size) != region.times.size {
+    fail :wrong_matrix_size
+  }
+
+  slowest = region.times.max() else never
+  var worst_score = 0
+  for area, callouts in region.callouts {
+    invariant worst_score
+      == range_list(0, area).sum(done => region.cost(done, region.wait([], done)))
+
+    cost = callout_cost(region, slowest).checked_mul(callouts) else fail :score_too_large
+    worst_score = worst_score.checked_add(cost) else fail :score_too_large
+  }
+
+  Scorer { region, slowest }
+}
+
+// Returns a site's travel time to each area.
+pub fn Scorer.times_from(self, site: Int) -> [Time] {
+  proved require 0 <= site < @region.site_count
+  claim result.size == @region.callouts.size
+  claim every area, time in result { time == @region.time(site, area) }
+
+  start = site * @region.callouts.size
+  @region.times[start..start + @region.callouts.size]
+}
+
+// Returns what an area adds to the score if its callouts wait this long.
+pub fn Scorer.cost(self, area: Int, wait: Time) -> Int {
+  proved require 0 <= area < @region.callouts.size and wait <= @slowest
+  claim result == @region.cost(area, wait)
+
+  callout_cost(@region, wait) * @region.callouts[area]
+}
+
+fn callout_cost(region: Region, wait: Time) -> Int {
+  overrun = max(Int(wait) - region.target, 0)
+  overrun * region.penalty + wait
+}
