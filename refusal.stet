@@ -6,3 +6,9 @@ pub type Refusal =
   | wrong_matrix_size
   // The score wouldn't fit in 64 bits if every area had the slowest time in the matrix.
   | score_too_large
+  // There isn't exactly one place to write each area's cover.
+  | wrong_cover_size
+  // A plan needs at least one van.
+  | no_vans
+  // This site isn't in the region.
+  | unknown_site(Int)

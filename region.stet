@@ -45,6 +45,11 @@ pub spec fn Region.score(self, sites: [Int]) -> Int {
   range_list(0, @callouts.size).sum(area => @cost(area, @wait(sites, area)))
 }
 
+// The most that the first few areas could add to any score.
+pub spec fn Region.ceiling(self, area_count: Int) -> Int {
+  range_list(0, area_count).sum(area => @cost(area, @slowest()))
+}
+
 pub spec fn Region.has_sites(self, sites: [Int]) -> Bool {
   every site in sites { 0 <= site < @site_count }
 }
@@ -54,5 +59,5 @@ pub spec fn Region.is_valid(self) -> Bool {
   @site_count > 0
     and @callouts.size > 0
     and @times.size == @site_count * @callouts.size
-    and @score([]) <= Int.max_value()
+    and @ceiling(@callouts.size) <= Int.max_value()
 }

@@ -1,7 +1,5 @@
 // Checks a region once, so that the search can look up times and add up costs with no more checks.
 
-must not panic
-
 import ./refusal { Refusal }
 import ./region { Region, Time }
 
@@ -19,13 +17,12 @@ pub fn Scorer.new(region: Region) -> Scorer fails Refusal {
   }
 
   slowest = region.times.max() else never
-  var worst_score = 0
+  var ceiling = 0
   for area, callouts in region.callouts {
-    invariant worst_score
-      == range_list(0, area).sum(done => region.cost(done, region.wait([], done)))
+    invariant ceiling == region.ceiling(area)
 
     cost = callout_cost(region, slowest).checked_mul(callouts) else fail :score_too_large
-    worst_score = worst_score.checked_add(cost) else fail :score_too_large
+    ceiling = ceiling.checked_add(cost) else fail :score_too_large
   }
 
   Scorer { region, slowest }
@@ -46,6 +43,12 @@ pub fn Scorer.cost(self, area: Int, wait: Time) -> Int {
   proved require 0 <= area < @region.callouts.size and wait <= @slowest
   claim result == @region.cost(area, wait)
 
+  // So a running total that takes one cost from each area can't overflow.
+  claim result >= 0
+    and @region.ceiling(area) + result <= @region.ceiling(area + 1) <= Int.max_value()
+
+  prove 0 <= @region.ceiling(area) and @region.ceiling(area + 1) <= Int.max_value()
+  prove @region.cost(area, wait) <= @region.cost(area, @slowest) <= Int.max_value()
   callout_cost(@region, wait) * @region.callouts[area]
 }
 

@@ -1,0 +1,111 @@
+// Finds each area's nearest and second-nearest van.
+
+import ./region { Region, Time }
+import ./scorer { Scorer }
+
+// A van, by its position in the list of sites, and how long it takes to reach an area.
+pub data Responder { van: Int, time: Time }
+
+pub type Strength =
+  // No van can reach the area within the target.
+  | late
+  // Only one can, so the area has a long wait whenever that van is busy.
+  | single
+  // The backup can too.
+  | backed_up
+
+pub data Cover {
+  first: Responder,
+  // This is none only if there's just one van.
+  backup: Responder?,
+  strength: Strength,
+}
+
+// The cover names the area's nearest van and the nearest of the others, with their true times.
+pub spec fn Cover.is_right(self, region: Region, sites: [Int], area: Int) -> Bool {
+  are_nearest_two(@first, @backup, region, sites, area)
+    and @strength == match sites.count(site => region.time(site, area) <= region.target) {
+      0 => Strength.late
+      1 => Strength.single
+      else => Strength.backed_up
+    }
+}
+
+pub spec fn all_right(covers: [Cover], region: Region, sites: [Int]) -> Bool {
+  covers.size == region.callouts.size
+    and every area, cover in covers { cover.is_right(region, sites, area) }
+}
+
+spec fn are_nearest_two(
+  first: Responder,
+  backup: Responder?,
+  region: Region,
+  sites: [Int],
+  area: Int,
+) -> Bool {
+  first.is_among(region, sites, area)
+    and (every site in sites { first.time <= region.time(site, area) })
+    and match backup {
+      none => sites.size == 1
+      some(second) => second.is_among(region, sites, area)
+        and second.van != first.van
+        and every van, site in sites { van == first.van or second.time <= region.time(site, area) }
+    }
+}
+
+spec fn Responder.is_among(self, region: Region, sites: [Int], area: Int) -> Bool {
+  0 <= @van < sites.size and @time == region.time(sites[@van], area)
+}
+
+// Fills in each area's cover, and returns the sites' score. A tie goes to the earlier van.
+pub fn assign(scorer: Scorer, sites: [Int], edit covers: [Cover]) -> Int {
+  spec region = scorer.region
+
+  proved require sites.size > 0 and region.has_sites(sites)
+  proved require covers.size == region.callouts.size
+  claim all_right(covers, region, sites)
+  claim result == region.score(sites)
+
+  var score = 0
+  for area in 0..covers.size {
+    invariant every done in 0..area { covers[done].is_right(region, sites, done) }
+    invariant score == range_list(0, area).sum(done => region.cost(done, region.wait(sites, done)))
+    invariant 0 <= score <= region.ceiling(area)
+
+    cover = cover_of(scorer, sites, area)
+    covers[area] = cover
+    score += scorer.cost(area, cover.first.time)
+  }
+
+  score
+}
+
+fn cover_of(scorer: Scorer, sites: [Int], area: Int) -> Cover {
+  spec region = scorer.region
+
+  proved require sites.size > 0 and region.has_sites(sites) and 0 <= area < region.callouts.size
+  claim result.is_right(region, sites, area)
+
+  var first = Responder { van: 0, time: scorer.times_from(sites[0])[area] }
+  var backup: Responder? = none
+  for van in 1..sites.size {
+    invariant are_nearest_two(first, backup, region, sites[..van], area)
+    invariant Int(strength_of(first, backup, region.target))
+      == min(2, sites[..van].count(site => region.time(site, area) <= region.target))
+
+    next = Responder { van, time: scorer.times_from(sites[van])[area] }
+    if next.time < first.time {
+      backup = first
+      first = next
+    } else if not (backup is some(second) and second.time <= next.time) {
+      backup = next
+    }
+  }
+
+  Cover { first, backup, strength: strength_of(first, backup, scorer.region.target) }
+}
+
+fn strength_of(first: Responder, backup: Responder?, target: Time) -> Strength {
+  if first.time > target { return :late }
+  if backup is some(second) and second.time <= target { :backed_up } else { :single }
+}

@@ -1,0 +1,92 @@
+// A slow, obvious reading of the spec, and regions to try it on. It calls none of the library.
+
+import random
+import ./cover { Cover, Responder, Strength }
+import ./region { Region }
+
+// Owns the lists that a Region borrows.
+pub data Sample {
+  site_count: Int,
+  times: List<u32>,
+  callouts: List<u32>,
+  target: u32,
+  penalty: u16,
+}
+
+pub fn Sample.region(self) -> Region {
+  Region {
+    site_count: @site_count,
+    times: @times,
+    callouts: @callouts,
+    target: @target,
+    penalty: @penalty,
+  }
+}
+
+// Sites and areas at these distances along one road.
+pub fn road(
+  sites: [Int],
+  areas: [Int],
+  callouts: [u32],
+  target: u32 = 10,
+  penalty: u16 = 0,
+) -> Sample {
+  times = sites.flat_map(site => areas.map(area => u32((site - area).abs())))
+  Sample { site_count: sites.size, times, callouts, target, penalty }
+}
+
+// Narrow ranges of times make ties, and the widest makes scores that need nearly 64 bits.
+pub fn random_sample(edit rng: random.Rng) -> Sample {
+  site_count = 1 + rng.below(10)
+  area_count = 1 + rng.below(14)
+  span = [1, 3, 100, 100, 1 << 32][rng.below(5)]
+  Sample {
+    site_count,
+    times: List.filled_by(site_count * area_count, _ => u32(rng.below(span))),
+    callouts: List.filled_by(area_count, _ => u32([0, 1, 2, 7, 2000][rng.below(5)])),
+    target: u32(rng.below(span)),
+    penalty: u16([0, 1, 5, 65535][rng.below(4)]),
+  }
+}
+
+// The same site may come up more than once.
+pub fn Sample.random_sites(self, count: Int, edit rng: random.Rng) -> List<Int> {
+  List.filled_by(count, _ => rng.below(@site_count))
+}
+
+pub fn Sample.blank_covers(self) -> List<Cover> {
+  List.filled(@callouts.size, Cover {
+    first: Responder { van: -1, time: 0 },
+    backup: none,
+    strength: :late,
+  })
+}
+
+fn Sample.nearest_first(self, sites: [Int], area: Int) -> List<Responder> {
+  vans = List.filled_by(sites.size, van => Responder {
+    van,
+    time: @times[sites[van] * @callouts.size + area],
+  })
+
+  vans.sorted_by(responder => responder.time)
+}
+
+pub fn Sample.covers(self, sites: [Int]) -> List<Cover> {
+  List.filled_by(@callouts.size, area => {
+    vans = @nearest_first(sites, area)
+    on_time = vans.count(responder => responder.time <= @target)
+    strength = [Strength.late, Strength.single, Strength.backed_up][min(on_time, 2)]
+    Cover { first: vans[0], backup: vans.get(1), strength }
+  })
+}
+
+pub fn Sample.score(self, sites: [Int]) -> Int {
+  var score = 0
+  for area, callouts in @callouts {
+    wait = Int(@nearest_first(sites, area)[0].time)
+    score += wait * callouts
+    if wait > @target { score += (wait - @target) * @penalty * callouts }
+  }
+
+  score
+}

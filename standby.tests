@@ -1,0 +1,41 @@
+import random
+import ./cover { Responder }
+import ./plain { random_sample, road }
+
+test "an assessment gives each area's two nearest vans, and shows where cover is weak" {
+  sample = road([0, 10, 50], areas: [4, 15, 30], callouts: [1, 2, 3], penalty: 2)
+  var covers = sample.blank_covers()
+  expect assess(sample.region(), [1, 0], edit covers) == 4 + 2 * 5 + 3 * (20 + 2 * 10)
+  expect covers[0].first == Responder { van: 1, time: 4 }
+  expect covers[0].backup == Responder { van: 0, time: 6 }
+  expect covers.map(area => area.strength) == [:backed_up, :single, :late]
+}
+
+test "a lone van has no backup, and two at one site back each other up" {
+  sample = road([0], areas: [10], callouts: [1])
+  var covers = sample.blank_covers()
+  first = Responder { van: 0, time: 10 }
+  _ = assess(sample.region(), [0], edit covers)
+  expect covers == [Cover { first, backup: none, strength: :single }]
+  _ = assess(sample.region(), [0, 0], edit covers)
+  expect covers == [Cover { first, backup: Responder { van: 1, time: 10 }, strength: :backed_up }]
+}
+
+test "an assessment that makes no sense is refused" {
+  sample = road([0, 10], areas: [4, 15], callouts: [1, 2])
+  var covers = sample.blank_covers()
+  expect assess(sample.region(), [], edit covers) fails :no_vans
+  expect assess(sample.region(), [0, 2], edit covers) fails :unknown_site(2)
+  expect assess(sample.region(), [-1], edit covers) fails :unknown_site(-1)
+  expect assess(sample.region(), [0], edit covers[..1]) fails :wrong_cover_size
+  expect covers == sample.blank_covers()
+}
+
+test "an assessment matches the plain version" (seed: u32) {
+  var rng = random.new(seed)
+  sample = random_sample(edit rng)
+  sites = sample.random_sites(1 + rng.below(5), edit rng)
+  var covers = sample.blank_covers()
+  expect assess(sample.region(), sites, edit covers) == sample.score(sites)
+  expect covers == sample.covers(sites)
+}
