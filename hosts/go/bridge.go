@@ -1,0 +1,139 @@
+package standby
+
+// This file has all the code that crosses into C.
+
+// #cgo LDFLAGS: ${SRCDIR}/lib/libstandby.a
+// #include <stdlib.h>
+// #include "lib/standby.h"
+import "C"
+
+import (
+	_ "embed"
+	"fmt"
+	"runtime"
+	"unsafe"
+)
+
+// Go's build cache ignores an archive in LDFLAGS, so embed it to have a new build noticed.
+//
+//go:embed lib/libstandby.a
+var _ string
+
+func assess(region Region, sites []int) (Plan, error) {
+	call := beginCall()
+	defer call.end()
+
+	covers := make([]C.standby_Cover, len(region.Callouts))
+	var result C.standby_IntOrRefusal
+	status := C.standby_try_assess(call.heap, call.region(region), call.sites(sites), lendCovers(covers), &result)
+	if status != C.standby_RETURNED {
+		return Plan{}, stopError()
+	}
+
+	payload := unsafe.Pointer(&result.anon0)
+	if result.kind == C.standby_IntOrRefusal_failed {
+		return Plan{}, refusalError((*C.standby_Refusal)(payload))
+	}
+	return Plan{Sites: sites, Cover: readCovers(covers), Score: *(*int64)(payload)}, nil
+}
+
+// A libraryCall owns what the library allocates during one call, and pins what Go lends it.
+type libraryCall struct {
+	heap   *C.standby_Heap
+	pinner runtime.Pinner
+}
+
+func beginCall() *libraryCall {
+	// The reason that a call stopped is kept for each thread, so stay on this one.
+	runtime.LockOSThread()
+
+	// The library keeps pointers to its heap, so that can't be in Go's memory.
+	heap := (*C.standby_Heap)(C.calloc(1, C.sizeof_standby_Heap))
+	return &libraryCall{heap: heap}
+}
+
+func (call *libraryCall) end() {
+	C.standby_free_heap(call.heap)
+	C.free(unsafe.Pointer(call.heap))
+	call.pinner.Unpin()
+	runtime.UnlockOSThread()
+}
+
+func (call *libraryCall) region(region Region) *C.standby_Region {
+	return &C.standby_Region{
+		site_count: C.int64_t(region.SiteCount),
+		times:      call.numbers(region.Times),
+		callouts:   call.numbers(region.Callouts),
+		target:     C.uint32_t(region.Target),
+		penalty:    C.uint16_t(region.Penalty),
+	}
+}
+
+func (call *libraryCall) numbers(numbers []uint32) C.standby_U32Slice {
+	if len(numbers) == 0 {
+		return C.standby_U32Slice{}
+	}
+	call.pinner.Pin(&numbers[0])
+	return C.standby_U32Slice{data: (*C.uint32_t)(&numbers[0]), size: C.size_t(len(numbers))}
+}
+
+// sites lends a copy, so the caller's slices may overlap and are never written to.
+func (call *libraryCall) sites(sites []int) C.standby_IntSlice {
+	if len(sites) == 0 {
+		return C.standby_IntSlice{}
+	}
+	copied := make([]C.int64_t, len(sites))
+	for i, site := range sites {
+		copied[i] = C.int64_t(site)
+	}
+	call.pinner.Pin(&copied[0])
+	return C.standby_IntSlice{data: &copied[0], size: C.size_t(len(copied))}
+}
+
+func lendCovers(covers []C.standby_Cover) C.standby_MutableCoverSlice {
+	return C.standby_MutableCoverSlice{data: unsafe.SliceData(covers), size: C.size_t(len(covers))}
+}
+
+var strengths = [...]Strength{
+	C.standby_Strength_late:      Late,
+	C.standby_Strength_single:    Single,
+	C.standby_Strength_backed_up: BackedUp,
+}
+
+func readCovers(covers []C.standby_Cover) []Cover {
+	read := make([]Cover, len(covers))
+	for area, cover := range covers {
+		read[area] = Cover{First: readResponder(cover.first), Strength: strengths[cover.strength]}
+		if cover.backup.is_some {
+			backup := readResponder(cover.backup.value)
+			read[area].Backup = &backup
+		}
+	}
+	return read
+}
+
+func readResponder(responder C.standby_Responder) Responder {
+	return Responder{Van: int(responder.van), Time: uint32(responder.time)}
+}
+
+func refusalError(refusal *C.standby_Refusal) error {
+	switch refusal.kind {
+	case C.standby_Refusal_empty_region:
+		return ErrEmptyRegion
+	case C.standby_Refusal_wrong_matrix_size:
+		return ErrMatrixSize
+	case C.standby_Refusal_score_too_large:
+		return ErrScoreTooLarge
+	case C.standby_Refusal_no_vans:
+		return ErrNoVans
+	case C.standby_Refusal_unknown_site:
+		return fmt.Errorf("%w %d", ErrUnknownSite, *(*int64)(unsafe.Pointer(&refusal.anon0)))
+	}
+	// Only wrong_cover_size is left, and this file sizes the covers itself.
+	panic(fmt.Sprintf("standby: unexpected refusal %d", refusal.kind))
+}
+
+// stopError says why a call didn't return, such as that memory ran out.
+func stopError() error {
+	return fmt.Errorf("standby: the library stopped: %s", C.GoString(C.standby_stopped()))
+}

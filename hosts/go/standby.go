@@ -1,0 +1,72 @@
+// Package standby chooses the sites where patrol vans should wait for breakdowns.
+//
+// Any number of goroutines may share a Region, as long as each has its own Plan.
+package standby
+
+import "errors"
+
+// Region describes the sites and areas, which are numbered from 0. Times may be in any one unit.
+// The library reads the slices in place, so don't change them during a call.
+type Region struct {
+	SiteCount int
+	// Times[site*len(Callouts)+area] is the travel time from a site to an area.
+	Times []uint32
+	// Callouts has the callouts that are expected in each area.
+	Callouts []uint32
+	// A wait is long if it's more than Target.
+	Target uint32
+	// Penalty is what each unit of time past Target costs, on top of the 1 that any unit costs.
+	Penalty uint16
+}
+
+// Plan says where the vans wait. Set Sites, and the library fills in the rest.
+type Plan struct {
+	// Sites[van] is where that van waits.
+	Sites []int
+	// Cover[area] says which vans serve that area.
+	Cover []Cover
+	// Score is the weighted response time. Lower is better.
+	Score int64
+}
+
+// Cover has an area's nearest van, and the nearest of the others.
+type Cover struct {
+	First Responder
+	// Backup is nil only if there's just one van.
+	Backup   *Responder
+	Strength Strength
+}
+
+// Responder is a van, by its position in Plan.Sites, and how long it takes to reach an area.
+type Responder struct {
+	Van  int
+	Time uint32
+}
+
+// Strength says how many vans can reach an area within the target.
+type Strength int
+
+const (
+	Late     Strength = iota // None can.
+	Single                   // Only the first van can.
+	BackedUp                 // The backup can too.
+)
+
+// These are the reasons for refusing a call. Test for them with errors.Is.
+var (
+	ErrEmptyRegion   = errors.New("standby: the region has no sites or no areas")
+	ErrMatrixSize    = errors.New("standby: there must be one time for each site and area")
+	ErrScoreTooLarge = errors.New("standby: the score might not fit in 64 bits")
+	ErrNoVans        = errors.New("standby: a plan needs at least one van")
+	ErrUnknownSite   = errors.New("standby: unknown site")
+)
+
+// Assess fills in Cover and Score for the plan's Sites as they are. Several vans may share a site.
+// If it returns an error, the plan is unchanged.
+func (plan *Plan) Assess(region Region) error {
+	assessed, err := assess(region, plan.Sites)
+	if err == nil {
+		*plan = assessed
+	}
+	return err
+}

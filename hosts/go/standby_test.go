@@ -1,0 +1,76 @@
+package standby
+
+import (
+	"errors"
+	"math"
+	"reflect"
+	"testing"
+)
+
+// road has sites at 0, 10 and 32 along one road, and areas at 4, 15 and 30.
+func road() Region {
+	return Region{
+		SiteCount: 3,
+		Times: []uint32{
+			4, 15, 30,
+			6, 5, 20,
+			28, 17, 2,
+		},
+		Callouts: []uint32{1, 2, 3},
+		Target:   10,
+		Penalty:  2,
+	}
+}
+
+func expectEqual[T any](t *testing.T, got, want T) {
+	t.Helper()
+	if !reflect.DeepEqual(got, want) {
+		t.Errorf("got %+v, want %+v", got, want)
+	}
+}
+
+func TestAssess(t *testing.T) {
+	plan := Plan{Sites: []int{1, 0}}
+	expectEqual(t, plan.Assess(road()), nil)
+	expectEqual(t, plan, Plan{
+		Sites: []int{1, 0},
+		Cover: []Cover{
+			{Responder{1, 4}, &Responder{0, 6}, BackedUp},
+			{Responder{0, 5}, &Responder{1, 15}, Single},
+			{Responder{0, 20}, &Responder{1, 30}, Late},
+		},
+		Score: 4 + 2*5 + 3*(20+2*10),
+	})
+}
+
+func TestALoneVanHasNoBackup(t *testing.T) {
+	plan := Plan{Sites: []int{0}}
+	expectEqual(t, plan.Assess(road()), nil)
+	expectEqual(t, plan.Cover[0], Cover{Responder{0, 4}, nil, Single})
+}
+
+func TestAssessRefusals(t *testing.T) {
+	huge := []uint32{math.MaxUint32}
+	for _, test := range []struct {
+		region Region
+		sites  []int
+		want   error
+	}{
+		{Region{}, []int{0}, ErrEmptyRegion},
+		{Region{SiteCount: 2, Times: huge, Callouts: huge}, []int{0}, ErrMatrixSize},
+		{Region{SiteCount: 1, Times: huge, Callouts: huge}, []int{0}, ErrScoreTooLarge},
+		{road(), nil, ErrNoVans},
+		{road(), []int{0, 3}, ErrUnknownSite},
+	} {
+		plan := Plan{Sites: test.sites, Score: 7}
+		if err := plan.Assess(test.region); !errors.Is(err, test.want) {
+			t.Errorf("got %v, want %v", err, test.want)
+		}
+		expectEqual(t, plan, Plan{Sites: test.sites, Score: 7})
+	}
+}
+
+func TestAnUnknownSiteIsNamed(t *testing.T) {
+	plan := Plan{Sites: []int{-5}}
+	expectEqual(t, plan.Assess(road()).Error(), "standby: unknown site -5")
+}
