@@ -21,6 +21,11 @@ pub data Cover {
   strength: Strength,
 }
 
+// Returns a placeholder for `assign` to overwrite.
+pub fn Cover.blank() -> Cover {
+  Cover { first: Responder { van: 0, time: 0 }, backup: none, strength: :late }
+}
+
 // The cover names the area's nearest van and the nearest of the others, with their true times.
 pub spec fn Cover.is_right(self, region: Region, sites: [Int], area: Int) -> Bool {
   are_nearest_two(@first, @backup, region, sites, area)
@@ -69,7 +74,7 @@ pub fn assign(scorer: Scorer, sites: [Int], edit covers: [Cover]) -> Int {
   var score = 0
   for area in 0..covers.size {
     invariant every done in 0..area { covers[done].is_right(region, sites, done) }
-    invariant score == range_list(0, area).sum(done => region.cost(done, region.wait(sites, done)))
+    invariant score == region.subtotal(sites, area)
     invariant 0 <= score <= region.ceiling(area)
 
     cover = cover_of(scorer, sites, area)

@@ -90,3 +90,23 @@ pub fn Sample.score(self, sites: [Int]) -> Int {
 
   score
 }
+
+fn Sample.free_sites(self, sites: [Int]) -> List<Int> {
+  List.filled_by(@site_count, site => site).filter(site => not sites.has(site))
+}
+
+pub fn Sample.greedy(self, van_count: Int, pinned: [Int], current: [Int]) -> List<Int> {
+  var sites = List<Int>()
+  for site in current + pinned { sites.push_unique(site) }
+  while sites.size != van_count {
+    plans = if sites.size < van_count {
+      @free_sites(sites).map(site => sites + [site])
+    } else {
+      sites.filter(site => not pinned.has(site)).map(gone => sites.filter(site => site != gone))
+    }
+
+    sites = plans.min_by(plan => @score(plan)) else panic("the request can't be met")
+  }
+
+  sites
+}

@@ -12,3 +12,7 @@ pub type Refusal =
   | no_vans
   // This site isn't in the region.
   | unknown_site(Int)
+  // Each van needs a site of its own.
+  | more_vans_than_sites
+  // Each pinned site needs a van.
+  | more_pins_than_vans

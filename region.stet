@@ -41,8 +41,11 @@ pub spec fn Region.cost(self, area: Int, wait: Int) -> Int {
 }
 
 // The weighted response time of some sites. Lower is better.
-pub spec fn Region.score(self, sites: [Int]) -> Int {
-  range_list(0, @callouts.size).sum(area => @cost(area, @wait(sites, area)))
+pub spec fn Region.score(self, sites: [Int]) -> Int { @subtotal(sites, @callouts.size) }
+
+// What the first few areas add to the score.
+pub spec fn Region.subtotal(self, sites: [Int], area_count: Int) -> Int {
+  range_list(0, area_count).sum(area => @cost(area, @wait(sites, area)))
 }
 
 // The most that the first few areas could add to any score.
@@ -60,4 +63,16 @@ pub spec fn Region.is_valid(self) -> Bool {
     and @callouts.size > 0
     and @times.size == @site_count * @callouts.size
     and @ceiling(@callouts.size) <= Int.max_value()
+}
+
+// Adding sites never makes the score worse, and their order doesn't matter.
+pub proof fn more_sites_never_hurt(region: Region, fewer: [Int], more: [Int]) {
+  require every site in fewer { more.has(site) }
+  claim region.score(more) <= region.score(fewer)
+
+  prove every area in 0..region.callouts.size {
+    region.cost(area, region.wait(more, area)) <= region.cost(area, region.wait(fewer, area))
+  } by {
+    prove region.wait(more, area) <= region.wait(fewer, area)
+  }
 }

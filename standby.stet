@@ -3,9 +3,40 @@
 must not panic
 
 import ./cover { Cover }
+import ./greedy
 import ./refusal { Refusal }
 import ./region { Region }
+import ./request { Request, without_repeats }
 import ./scorer { Scorer }
+
+// Rewrites `sites` from where the vans wait now to where they should, and fills in each area's
+// cover. The current list may have any length, and may repeat a site.
+export fn place_vans(
+  region: Region,
+  request: Request,
+  edit sites: List<Int>,
+  edit covers: [Cover],
+) -> Int fails Refusal {
+  claim terminates
+  claim succeeds
+    == (region.is_valid()
+      and request.is_valid(region)
+      and region.has_sites(old sites)
+      and covers.size == region.callouts.size)
+  claim if fails { sites == old sites and covers == old covers }
+  claim if succeeds { request.is_met_by(region, sites) }
+  claim if succeeds { cover.all_right(covers, region, sites) }
+  claim if succeeds { result == region.score(sites) }
+  claim if succeeds and request.has_room_for(old sites) { result <= region.score(old sites) }
+
+  scorer = Scorer(region)
+  if covers.size != region.callouts.size { fail :wrong_cover_size }
+  check_request(region, request)
+  check_sites(region, sites)
+
+  sites = greedy.starting_sites(scorer, request, sites)
+  cover.assign(scorer, sites, edit covers)
+}
 
 // Returns the score of vans that wait at these sites, and fills in each area's cover. Several vans
 // may share a site.
@@ -25,6 +56,15 @@ export fn assess(region: Region, sites: [Int], edit covers: [Cover]) -> Int fail
   if sites.is_empty() { fail :no_vans }
   check_sites(region, sites)
   cover.assign(scorer, sites, edit covers)
+}
+
+fn check_request(region: Region, request: Request) fails Refusal {
+  claim succeeds == request.is_valid(region)
+
+  if request.van_count <= 0 { fail :no_vans }
+  if request.van_count > region.site_count { fail :more_vans_than_sites }
+  check_sites(region, request.pinned)
+  if without_repeats(request.pinned).size > request.van_count { fail :more_pins_than_vans }
 }
 
 fn check_sites(region: Region, sites: [Int]) fails Refusal {

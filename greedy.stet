@@ -1,0 +1,131 @@
+// Makes a first plan that meets the request, by adding or giving up one site at a time.
+
+import ./cover { Cover }
+import ./moves
+import ./region { Time, more_sites_never_hurt }
+import ./request { Request, distinct, without_repeats }
+import ./scorer { Scorer }
+
+// Returns the current and pinned sites, cut down or topped up to the number of vans.
+pub fn starting_sites(scorer: Scorer, request: Request, current: [Int]) -> List<Int> {
+  spec region = scorer.region
+
+  proved require request.is_valid(region) and region.has_sites(current)
+  claim request.is_met_by(region, result)
+  claim if request.has_room_for(current) { region.score(result) <= region.score(current) } by {
+    more_sites_never_hurt(region, current, result)
+  }
+
+  var sites = without_repeats(current + request.pinned)
+  if sites.size > request.van_count {
+    cut_down(scorer, request, edit sites)
+  } else {
+    top_up(scorer, request, edit sites)
+  }
+
+  sites
+}
+
+// Gives up whichever unpinned site is missed least, until there's one for each van.
+fn cut_down(scorer: Scorer, request: Request, edit sites: List<Int>) {
+  spec region = scorer.region
+
+  proved require request.is_valid(region) and request.allows(region, sites)
+  proved require sites.size >= request.van_count
+  claim request.is_met_by(region, sites)
+
+  var covers = List.filled(scorer.region.callouts.size, Cover.blank())
+  while sites.size > request.van_count {
+    invariant request.allows(region, sites) and sites.size >= request.van_count
+
+    _ = cover.assign(scorer, sites, edit covers)
+    scores = moves.scores_without(scorer, sites, covers)
+    var least_missed: Int? = none
+    for van, site in sites {
+      invariant match least_missed {
+        some(best) => 0 <= best < sites.size and not request.pinned.has(sites[best])
+        none => every earlier in sites[..van] { request.pinned.has(earlier) }
+      }
+
+      if request.pinned.has(site) { continue }
+      if least_missed is some(best) and scores[best] <= scores[van] { continue }
+      least_missed = van
+    }
+
+    // There are more sites than pins, so they can't all be pinned.
+    prove least_missed is not none by {
+      if least_missed is none { pigeonhole(sites, site => site, distinct(request.pinned)) }
+    }
+
+    _ = sites.remove(least_missed else never)
+  }
+}
+
+// Adds whichever free site helps most, until there's one for each van.
+fn top_up(scorer: Scorer, request: Request, edit sites: List<Int>) {
+  spec region = scorer.region
+
+  proved require request.is_valid(region) and request.allows(region, sites)
+  proved require sites.size <= request.van_count
+  claim request.is_met_by(region, sites)
+  claim every site in old sites { sites.has(site) }
+
+  var waits = List.filled(scorer.region.callouts.size, scorer.slowest)
+  for site in sites { shorten(edit waits, scorer.times_from(site)) }
+  while sites.size < request.van_count {
+    invariant request.allows(region, sites) and sites.size <= request.van_count
+    invariant every site in old sites { sites.has(site) }
+
+    site = most_helpful_site(scorer, sites, waits)
+    sites.push(site)
+    shorten(edit waits, scorer.times_from(site))
+  }
+}
+
+fn shorten(edit waits: [Time], times: [Time]) {
+  require waits.size == times.size
+
+  for area, time in times { waits[area] = min(waits[area], time) }
+}
+
+fn most_helpful_site(scorer: Scorer, sites: [Int], waits: [Time]) -> Int {
+  spec region = scorer.region
+
+  proved require sites.size < region.site_count and waits.size == region.callouts.size
+  claim 0 <= result < region.site_count and not sites.has(result)
+
+  var best_site: Int? = none, best_score = 0
+  for site in 0..scorer.region.site_count {
+    invariant match best_site {
+      some(best) => 0 <= best < region.site_count and not sites.has(best)
+      none => every earlier in 0..site { sites.has(earlier) }
+    }
+
+    if sites.has(site) { continue }
+    score = score_with(scorer, waits, site)
+    if best_site is none or score < best_score { (best_site, best_score) = (site, score) }
+  }
+
+  // The region has more sites than are taken, so one is free.
+  prove best_site is not none by {
+    if best_site is none {
+      pigeonhole(range_list(0, region.site_count), site => site, sites)
+    }
+  }
+
+  best_site else never
+}
+
+// Returns the score if a van at `site` joins the vans that give these waits.
+fn score_with(scorer: Scorer, waits: [Time], site: Int) -> Int {
+  proved require 0 <= site < scorer.region.site_count and waits.size == scorer.region.callouts.size
+
+  var score = 0
+  for area, time in scorer.times_from(site) {
+    invariant 0 <= score <= scorer.region.ceiling(area)
+
+    score += scorer.cost(area, min(time, waits[area]))
+  }
+
+  score
+}

@@ -1,0 +1,49 @@
+// What the caller asks for, and what it means for a list of sites to meet that.
+
+import ./region { Region }
+
+pub data Request {
+  van_count: Int,
+  // Sites that must have a van. Naming one twice is the same as naming it once.
+  pinned: [Int],
+}
+
+pub spec fn Request.is_valid(self, region: Region) -> Bool {
+  1 <= @van_count <= region.site_count
+    and region.has_sites(@pinned)
+    and distinct(@pinned).size <= @van_count
+}
+
+pub spec fn Request.is_met_by(self, region: Region, sites: [Int]) -> Bool {
+  sites.size == @van_count and @allows(region, sites)
+}
+
+// The sites meet the request, apart from how many there are.
+pub spec fn Request.allows(self, region: Region, sites: [Int]) -> Bool {
+  region.has_sites(sites)
+    and sites.all_distinct(site => site)
+    and every pin in @pinned { sites.has(pin) }
+}
+
+// There are vans enough for all of these sites and all of the pins.
+pub spec fn Request.has_room_for(self, sites: [Int]) -> Bool {
+  distinct(sites + @pinned).size <= @van_count
+}
+
+// The first mention of each site.
+pub spec fn distinct(sites: [Int]) -> [Int] {
+  claim result.all_distinct(site => site)
+  claim every site: Int { result.has(site) == sites.has(site) }
+
+  last = sites.last() else return []
+  earlier = distinct(sites[..sites.size - 1])
+  if earlier.has(last) { earlier } else { earlier + [last] }
+}
+
+pub fn without_repeats(sites: [Int]) -> List<Int> {
+  claim result == distinct(sites)
+
+  var kept = List<Int>()
+  for site in sites { kept.push_unique(site) }
+  kept
+}
