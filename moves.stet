@@ -1,7 +1,7 @@
 // Scores the plans that are one move away, from each area's nearest two vans alone.
 
 import ./cover { Cover }
-import ./region { Time }
+import ./region { Region, Time }
 import ./scorer { Scorer }
 
 // Returns, for each van, the score of the sites without that van's.
@@ -35,6 +35,55 @@ pub fn scores_without(scorer: Scorer, sites: [Int], covers: [Cover]) -> List<Int
   losses.map(loss => score + loss)
 }
 
+// Takes what `scores_without` gave, and returns for each van the score if it moves to `site`. One
+// pass over the areas does for all the vans.
+pub fn scores_if_moved(
+  scorer: Scorer,
+  sites: [Int],
+  covers: [Cover],
+  without: [Int],
+  site: Int,
+) -> List<Int> {
+  spec region = scorer.region
+
+  proved require cover.all_right(covers, region, sites) and 0 <= site < region.site_count
+  proved require without.size == sites.size
+  proved require every van, score in without { score == region.score(sites.without(van)) }
+  claim result.size == sites.size
+  claim every van, score in result { score == region.score(sites.with_item_at(van, site)) }
+
+  // The new site saves `saving` whichever van moves, and more in the areas that the van has left.
+  var saving = 0, regained = List.filled(sites.size, 0)
+  for area, time in scorer.times_from(site) {
+    invariant 0 <= saving <= region.ceiling(area)
+    invariant every van, more in regained {
+      more >= 0
+        and saving + more <= region.ceiling(area)
+        and saving + more
+          == region.subtotal(sites.without(van), area)
+            - region.subtotal(sites.with_item_at(van, site), area)
+    }
+
+    cover = covers[area]
+    prove every van in 0..sites.size {
+      region.wait(sites.without(van), area) == wait_without(scorer, cover, van)
+        and region.wait(sites.with_item_at(van, site), area)
+          == min(Int(time), wait_without(scorer, cover, van))
+    } by {
+      backup_takes_over(scorer, sites, area, cover, van)
+      moving_is_leaving_and_joining(region, sites, area, van, site)
+    }
+
+    backup = backup_time(scorer, cover)
+    if time >= backup { continue }
+    first = cover.first.time
+    saving += scorer.cost(area, first) - scorer.cost(area, min(time, first))
+    regained[cover.first.van] += scorer.cost(area, backup) - scorer.cost(area, max(time, first))
+  }
+
+  List.filled_by(sites.size, van => without[van] - (saving + regained[van]))
+}
+
 // With no backup, the area has the wait that `Region.wait` gives to no sites.
 fn backup_time(scorer: Scorer, cover: Cover) -> Time { cover.backup?.time else scorer.slowest }
 
@@ -46,4 +95,16 @@ spec fn wait_without(scorer: Scorer, cover: Cover, van: Int) -> Int {
 proof fn backup_takes_over(scorer: Scorer, sites: [Int], area: Int, cover: Cover, van: Int) {
   require cover.is_right(scorer.region, sites, area), 0 <= van < sites.size
   claim scorer.region.wait(sites.without(van), area) == wait_without(scorer, cover, van)
+}
+
+proof fn moving_is_leaving_and_joining(
+  region: Region,
+  sites: [Int],
+  area: Int,
+  van: Int,
+  site: Int,
+) {
+  require 0 <= van < sites.size
+  claim region.wait(sites.with_item_at(van, site), area)
+    == min(region.time(site, area), region.wait(sites.without(van), area))
 }

@@ -110,3 +110,16 @@ pub fn Sample.greedy(self, van_count: Int, pinned: [Int], current: [Int]) -> Lis
 
   sites
 }
+
+// Scores every swap from scratch, and returns the best plan if it beats this one.
+pub fn Sample.after_best_swap(self, pinned: [Int], sites: [Int]) -> List<Int>? {
+  var plans = List<List<Int>>()
+  for free in @free_sites(sites) {
+    for gone in sites.filter(site => not pinned.has(site)) {
+      plans.push(sites.map(site => if site == gone { free } else { site }))
+    }
+  }
+
+  best = try plans.min_by(plan => @score(plan))
+  if @score(best) < @score(sites) { best } else { none }
+}

@@ -16,3 +16,5 @@ pub type Refusal =
   | more_vans_than_sites
   // Each pinned site needs a van.
   | more_pins_than_vans
+  // A limit on swaps can be 0, but no less.
+  | negative_max_swaps

@@ -45,6 +45,8 @@ pub spec fn Region.score(self, sites: [Int]) -> Int { @subtotal(sites, @callouts
 
 // What the first few areas add to the score.
 pub spec fn Region.subtotal(self, sites: [Int], area_count: Int) -> Int {
+  claim result >= 0
+
   range_list(0, area_count).sum(area => @cost(area, @wait(sites, area)))
 }
 

@@ -6,12 +6,15 @@ pub data Request {
   van_count: Int,
   // Sites that must have a van. Naming one twice is the same as naming it once.
   pinned: [Int],
+  // The search stops after this many swaps. With none, it goes on until it's finished.
+  max_swaps: Int? = none,
 }
 
 pub spec fn Request.is_valid(self, region: Region) -> Bool {
   1 <= @van_count <= region.site_count
     and region.has_sites(@pinned)
     and distinct(@pinned).size <= @van_count
+    and not (@max_swaps is some(limit) and limit < 0)
 }
 
 pub spec fn Request.is_met_by(self, region: Region, sites: [Int]) -> Bool {

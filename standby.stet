@@ -8,6 +8,7 @@ import ./refusal { Refusal }
 import ./region { Region }
 import ./request { Request, without_repeats }
 import ./scorer { Scorer }
+import ./swaps { Outcome, no_swap_improves }
 
 // Rewrites `sites` from where the vans wait now to where they should, and fills in each area's
 // cover. The current list may have any length, and may repeat a site.
@@ -16,7 +17,7 @@ export fn place_vans(
   request: Request,
   edit sites: List<Int>,
   edit covers: [Cover],
-) -> Int fails Refusal {
+) -> Outcome fails Refusal {
   claim terminates
   claim succeeds
     == (region.is_valid()
@@ -26,8 +27,11 @@ export fn place_vans(
   claim if fails { sites == old sites and covers == old covers }
   claim if succeeds { request.is_met_by(region, sites) }
   claim if succeeds { cover.all_right(covers, region, sites) }
-  claim if succeeds { result == region.score(sites) }
-  claim if succeeds and request.has_room_for(old sites) { result <= region.score(old sites) }
+  claim if succeeds { result.score == region.score(sites) }
+  claim if succeeds and request.has_room_for(old sites) { result.score <= region.score(old sites) }
+  claim if succeeds and result.is_finished { no_swap_improves(region, request.pinned, sites) }
+  claim if succeeds and not result.is_finished { request.max_swaps == result.swap_count }
+  claim if succeeds and request.max_swaps is some(limit) { result.swap_count <= limit }
 
   scorer = Scorer(region)
   if covers.size != region.callouts.size { fail :wrong_cover_size }
@@ -35,7 +39,7 @@ export fn place_vans(
   check_sites(region, sites)
 
   sites = greedy.starting_sites(scorer, request, sites)
-  cover.assign(scorer, sites, edit covers)
+  swaps.improve(scorer, request, edit sites, edit covers)
 }
 
 // Returns the score of vans that wait at these sites, and fills in each area's cover. Several vans
@@ -65,6 +69,7 @@ fn check_request(region: Region, request: Request) fails Refusal {
   if request.van_count > region.site_count { fail :more_vans_than_sites }
   check_sites(region, request.pinned)
   if without_repeats(request.pinned).size > request.van_count { fail :more_pins_than_vans }
+  if request.max_swaps is some(limit) and limit < 0 { fail :negative_max_swaps }
 }
 
 fn check_sites(region: Region, sites: [Int]) fails Refusal {

@@ -1,0 +1,126 @@
+// Improves a plan by swaps. A swap moves one van from a site that isn't pinned to a free one.
+
+import ./cover { Cover }
+import ./moves
+import ./region { Region }
+import ./request { Request }
+import ./scorer { Scorer }
+
+pub data Outcome {
+  score: Int,
+  swap_count: Int,
+  // This is false if the search reached `max_swaps` while a swap would still have helped.
+  is_finished: Bool,
+}
+
+// A move of a van to a site, and the score after it.
+type Swap { van: Int, site: Int, score: Int }
+
+pub spec fn no_swap_improves(region: Region, pinned: [Int], sites: [Int]) -> Bool {
+  every site in 0..region.site_count {
+    every van in 0..sites.size {
+      if not pinned.has(sites[van]) and not sites.has(site) {
+        region.score(sites.with_item_at(van, site)) >= region.score(sites)
+      }
+    }
+  }
+}
+
+// Makes the best swap again and again, and fills in the covers for where that ends.
+pub fn improve(
+  scorer: Scorer,
+  request: Request,
+  edit sites: List<Int>,
+  edit covers: [Cover],
+) -> Outcome {
+  spec region = scorer.region
+
+  proved require request.is_valid(region) and request.is_met_by(region, sites)
+  proved require covers.size == region.callouts.size
+  claim request.is_met_by(region, sites) and cover.all_right(covers, region, sites)
+  claim result.score == region.score(sites) and result.score <= region.score(old sites)
+  claim result.is_finished == no_swap_improves(region, request.pinned, sites)
+  claim result.is_finished or request.max_swaps == result.swap_count
+  claim if request.max_swaps is some(limit) { result.swap_count <= limit }
+
+  var swap_count = 0
+  loop {
+    invariant request.is_met_by(region, sites)
+    invariant region.score(sites) <= region.score(old sites)
+
+    // Each swap takes at least 1 off the score, so the count can't overflow.
+    invariant swap_count == 0 or region.score(sites) + swap_count <= Int.max_value()
+    invariant if request.max_swaps is some(limit) { swap_count <= limit }
+    decreases region.score(sites)
+
+    score = cover.assign(scorer, sites, edit covers)
+    best = best_swap(scorer, request.pinned, sites, covers, score)
+      else return Outcome { score, swap_count, is_finished: true }
+
+    if request.max_swaps == swap_count { return Outcome { score, swap_count, is_finished: false } }
+    sites[best.van] = best.site
+    swap_count += 1
+  }
+}
+
+// Returns the swap that lowers the score most, if any does. A tie goes to the earlier site, and
+// then to the earlier van.
+fn best_swap(scorer: Scorer, pinned: [Int], sites: [Int], covers: [Cover], score: Int) -> Swap? {
+  spec region = scorer.region
+
+  proved require cover.all_right(covers, region, sites) and score == region.score(sites)
+  claim match result {
+    some(swap) => swap.improves(region, pinned, sites)
+    none => no_swap_improves(region, pinned, sites)
+  }
+
+  without = moves.scores_without(scorer, sites, covers)
+  var best: Swap? = none
+  for site in 0..scorer.region.site_count {
+    invariant if best is some(swap) { swap.improves(region, pinned, sites) }
+    invariant every tried in 0..site {
+      sites.has(tried)
+        or none_beats(best?.score else score, region, pinned, sites, tried, sites.size)
+    }
+
+    if sites.has(site) { continue }
+    for van, moved in moves.scores_if_moved(scorer, sites, covers, without, site) {
+      invariant if best is some(swap) { swap.improves(region, pinned, sites) }
+      invariant every tried in 0..site {
+        sites.has(tried)
+          or none_beats(best?.score else score, region, pinned, sites, tried, sites.size)
+      }
+
+      invariant none_beats(best?.score else score, region, pinned, sites, site, van)
+
+      if moved < (best?.score else score) and not pinned.has(sites[van]) {
+        best = Swap { van, site, score: moved }
+      }
+    }
+  }
+
+  best
+}
+
+spec fn Swap.improves(self, region: Region, pinned: [Int], sites: [Int]) -> Bool {
+  0 <= @van < sites.size
+    and not pinned.has(sites[@van])
+    and 0 <= @site < region.site_count
+    and not sites.has(@site)
+    and @score == region.score(sites.with_item_at(@van, @site))
+    and @score < region.score(sites)
+}
+
+// None of the first few vans that may move would beat this score by moving to `site`.
+spec fn none_beats(
+  score: Int,
+  region: Region,
+  pinned: [Int],
+  sites: [Int],
+  site: Int,
+  van_count: Int,
+) -> Bool {
+  every van in 0..min(van_count, sites.size) {
+    pinned.has(sites[van]) or region.score(sites.with_item_at(van, site)) >= score
+  }
+}

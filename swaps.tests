@@ -1,0 +1,62 @@
+import random
+import ./plain { Sample, random_sample, road }
+
+fn search(
+  sample: Sample,
+  take sites: List<Int>,
+  pinned: [Int] = [],
+  max_swaps: Int? = none,
+) -> (List<Int>, Outcome) {
+  var covers = sample.blank_covers()
+  request = Request { van_count: sites.size, pinned, max_swaps }
+  outcome = improve(Scorer(sample.region()), request, edit sites, edit covers)
+  expect covers == sample.covers(sites)
+  (sites, outcome)
+}
+
+fn two_towns() -> Sample { road([0, 9, 11, 20], areas: [0, 20], callouts: [1, 2]) }
+
+test "vans move out to where the callouts are" {
+  expect search(two_towns(), [1, 2])
+    == ([0, 3], Outcome { score: 0, swap_count: 2, is_finished: true })
+}
+
+test "a pinned van stays, however badly it's placed" {
+  expect search(two_towns(), [1, 2], pinned: [1])
+    == ([1, 3], Outcome { score: 9, swap_count: 1, is_finished: true })
+}
+
+test "a limited search makes the best swaps first, and says whether it finished" {
+  expect search(two_towns(), [1, 2], max_swaps: 0)
+    == ([1, 2], Outcome { score: 27, swap_count: 0, is_finished: false })
+  expect search(two_towns(), [1, 2], max_swaps: 1)
+    == ([1, 3], Outcome { score: 9, swap_count: 1, is_finished: false })
+  expect search(two_towns(), [1, 2], max_swaps: 2).1.is_finished
+}
+
+test "a penalty for long waits draws a van toward a remote area" {
+  sample = road([0, 10], areas: [0, 20], callouts: [3, 1])
+  expect search(sample, [each(0, 1)]).0 == [0]
+  expect search(Sample { ..sample, penalty: 3 }, [each(0, 1)]).0 == [1]
+}
+
+test "a van doesn't move to a site that's only as good" {
+  site = each(0, 1)
+  expect search(road([0, 10], areas: [5], callouts: [1]), [site]).0 == [site]
+}
+
+test "the search matches the plain version" (seed: u32) {
+  var rng = random.new(seed)
+  sample = random_sample(edit rng)
+  start = Set.of(sample.random_sites(1 + rng.below(6), edit rng)).keys()
+  pinned = start.filter(_ => rng.below(4) == 0)
+
+  var sites = start, swap_count = 0
+  while sample.after_best_swap(pinned, sites) is some(better) {
+    sites = better
+    swap_count += 1
+  }
+
+  outcome = Outcome { score: sample.score(sites), swap_count, is_finished: true }
+  expect search(sample, start, pinned) == (sites, outcome)
+}
