@@ -4,6 +4,7 @@ must not panic
 
 import ./cover { Cover }
 import ./greedy
+import ./positions
 import ./refusal { Refusal }
 import ./region { Region }
 import ./request { Request, without_repeats }
@@ -26,10 +27,14 @@ export fn place_vans(
       and covers.size == region.callouts.size)
   claim if fails { sites == old sites and covers == old covers }
   claim if succeeds { request.is_met_by(region, sites) }
+  claim if succeeds { positions.are_kept(old sites, sites) }
   claim if succeeds { cover.all_right(covers, region, sites) }
   claim if succeeds { result.score == region.score(sites) }
   claim if succeeds and request.has_room_for(old sites) { result.score <= region.score(old sites) }
-  claim if succeeds and result.is_finished { no_swap_improves(region, request.pinned, sites) }
+  claim if succeeds {
+    result.is_finished == no_swap_improves(region, request.pinned, sites)
+  }
+
   claim if succeeds and not result.is_finished { request.max_swaps == result.swap_count }
   claim if succeeds and request.max_swaps is some(limit) { result.swap_count <= limit }
 
@@ -38,8 +43,16 @@ export fn place_vans(
   check_request(region, request)
   check_sites(region, sites)
 
-  sites = greedy.starting_sites(scorer, request, sites)
-  swaps.improve(scorer, request, edit sites, edit covers)
+  var chosen = greedy.starting_sites(scorer, request, sites)
+  outcome = swaps.improve(scorer, request, edit chosen)
+
+  spec unordered = chosen
+  positions.keep(sites, edit chosen)
+  proof swaps.order_does_not_matter(region, request, unordered, chosen)
+
+  sites = chosen
+  _ = cover.assign(scorer, sites, edit covers)
+  outcome
 }
 
 // Returns the score of vans that wait at these sites, and fills in each area's cover. Several vans

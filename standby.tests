@@ -1,6 +1,6 @@
 import random
 import ./cover { Responder }
-import ./plain { random_sample, road }
+import ./plain { Sample, random_sample, road }
 
 test "an assessment gives each area's two nearest vans, and shows where cover is weak" {
   sample = road([0, 10, 50], areas: [4, 15, 30], callouts: [1, 2, 3], penalty: 2)
@@ -38,4 +38,31 @@ test "an assessment matches the plain version" (seed: u32) {
   var covers = sample.blank_covers()
   expect assess(sample.region(), sites, edit covers) == sample.score(sites)
   expect covers == sample.covers(sites)
+}
+
+test "a placement keeps every rule, from any start" (seed: u32) {
+  var rng = random.new(seed)
+  sample = random_sample(edit rng)
+  van_count = 1 + rng.below(sample.site_count)
+  pinned = sample.random_sites(rng.below(van_count + 1), edit rng)
+  current = sample.random_sites(rng.below(sample.site_count + 2), edit rng)
+  max_swaps: Int? = if rng.below(2) == 0 { none } else { rng.below(3) }
+
+  var sites = copy current, covers = sample.blank_covers()
+  outcome =
+    place_vans(sample.region(), Request { van_count, pinned, max_swaps }, edit sites, edit covers)
+
+  expect sites.size == van_count and Set.of(sites).size == van_count
+  expect pinned.all(pin => sites.has(pin))
+  expect covers == sample.covers(sites)
+  expect outcome.score == sample.score(sites)
+  expect outcome.is_finished == (sample.after_best_swap(pinned, sites) is none)
+  expect outcome.is_finished or max_swaps == outcome.swap_count
+  if current.size > 0 and Set.of(current + pinned).size <= van_count {
+    expect outcome.score <= sample.score(current)
+  }
+
+  for site in sites {
+    if current.find(site) is some(van) and van < van_count { expect sites[van] == site }
+  }
 }

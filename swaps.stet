@@ -2,7 +2,7 @@
 
 import ./cover { Cover }
 import ./moves
-import ./region { Region }
+import ./region { Region, more_sites_never_hurt }
 import ./request { Request }
 import ./scorer { Scorer }
 
@@ -26,23 +26,18 @@ pub spec fn no_swap_improves(region: Region, pinned: [Int], sites: [Int]) -> Boo
   }
 }
 
-// Makes the best swap again and again, and fills in the covers for where that ends.
-pub fn improve(
-  scorer: Scorer,
-  request: Request,
-  edit sites: List<Int>,
-  edit covers: [Cover],
-) -> Outcome {
+// Makes the best swap again and again, until none helps or the request allows no more.
+pub fn improve(scorer: Scorer, request: Request, edit sites: List<Int>) -> Outcome {
   spec region = scorer.region
 
   proved require request.is_valid(region) and request.is_met_by(region, sites)
-  proved require covers.size == region.callouts.size
-  claim request.is_met_by(region, sites) and cover.all_right(covers, region, sites)
+  claim request.is_met_by(region, sites)
   claim result.score == region.score(sites) and result.score <= region.score(old sites)
   claim result.is_finished == no_swap_improves(region, request.pinned, sites)
   claim result.is_finished or request.max_swaps == result.swap_count
   claim if request.max_swaps is some(limit) { result.swap_count <= limit }
 
+  var covers = List.filled(scorer.region.callouts.size, Cover.blank())
   var swap_count = 0
   loop {
     invariant request.is_met_by(region, sites)
@@ -122,5 +117,56 @@ spec fn none_beats(
 ) -> Bool {
   every van in 0..min(van_count, sites.size) {
     pinned.has(sites[van]) or region.score(sites.with_item_at(van, site)) >= score
+  }
+}
+
+// All that `improve` claims of its sites is still true once they're put in another order.
+pub proof fn order_does_not_matter(
+  region: Region,
+  request: Request,
+  sites: [Int],
+  reordered: [Int],
+) {
+  require request.is_met_by(region, sites), is_permutation(sites, reordered)
+  claim request.is_met_by(region, reordered)
+  claim region.score(reordered) == region.score(sites)
+  claim no_swap_improves(region, request.pinned, reordered)
+    == no_swap_improves(region, request.pinned, sites)
+
+  permutation_distinct(sites, reordered, site => site)
+  prove every site in sites { reordered.has(site) }
+  prove every site in reordered { sites.has(site) }
+  more_sites_never_hurt(region, sites, reordered)
+  more_sites_never_hurt(region, reordered, sites)
+  if no_swap_improves(region, request.pinned, sites) {
+    stays_finished(region, request.pinned, sites, reordered)
+  }
+
+  if no_swap_improves(region, request.pinned, reordered) {
+    stays_finished(region, request.pinned, reordered, sites)
+  }
+}
+
+proof fn stays_finished(region: Region, pinned: [Int], sites: [Int], reordered: [Int]) {
+  require no_swap_improves(region, pinned, sites), region.score(sites) == region.score(reordered)
+  require reordered.all_distinct(site => site), every site in reordered { sites.has(site) }
+  require every site in sites { reordered.has(site) }
+  claim no_swap_improves(region, pinned, reordered)
+
+  // Each swap in one order has a twin in the other, which gives up the same site.
+  prove every site in 0..region.site_count {
+    every van in 0..reordered.size {
+      sites.find(reordered[van]) is some(twin)
+        and region.score(sites.with_item_at(twin, site))
+          <= region.score(reordered.with_item_at(van, site))
+    }
+  } by {
+    if sites.find(reordered[van]) is some(twin) {
+      more_sites_never_hurt(
+        region,
+        reordered.with_item_at(van, site),
+        sites.with_item_at(twin, site),
+      )
+    }
   }
 }

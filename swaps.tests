@@ -7,10 +7,8 @@ fn search(
   pinned: [Int] = [],
   max_swaps: Int? = none,
 ) -> (List<Int>, Outcome) {
-  var covers = sample.blank_covers()
   request = Request { van_count: sites.size, pinned, max_swaps }
-  outcome = improve(Scorer(sample.region()), request, edit sites, edit covers)
-  expect covers == sample.covers(sites)
+  outcome = improve(Scorer(sample.region()), request, edit sites)
   (sites, outcome)
 }
 

@@ -1,0 +1,25 @@
+// Orders the chosen sites so that no van is sent off from a site that another then drives to.
+
+// Each van whose current site is still chosen has it. If vans share one, the first of them does.
+pub spec fn are_kept(current: [Int], sites: [Int]) -> Bool {
+  every van in 0..min(current.size, sites.size) { is_kept(current, sites, van) }
+}
+
+spec fn is_kept(current: [Int], sites: [Int], van: Int) -> Bool {
+  require 0 <= van < min(current.size, sites.size)
+
+  sites[van] == current[van] or not sites.has(current[van]) or current[..van].has(current[van])
+}
+
+pub fn keep(current: [Int], edit sites: [Int]) {
+  claim is_permutation(sites, old sites)
+  claim are_kept(current, sites)
+
+  for van in 0..min(current.size, sites.size) {
+    invariant is_permutation(sites, old sites)
+    invariant every earlier in 0..van { is_kept(current, sites, earlier) }
+
+    if current[..van].has(current[van]) { continue }
+    if sites.find(current[van]) is some(position) { sites.swap(van, position) }
+  }
+}
