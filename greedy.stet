@@ -3,7 +3,7 @@
 import ./cover { Cover }
 import ./moves
 import ./region { Time, more_sites_never_hurt }
-import ./request { Request, distinct, without_repeats }
+import ./request { Request, distinct, repeats_add_nothing, without_repeats }
 import ./scorer { Scorer }
 
 // Returns the current and pinned sites, cut down or topped up to the number of vans.
@@ -12,11 +12,17 @@ pub fn starting_sites(scorer: Scorer, request: Request, current: [Int]) -> List<
 
   proved require request.is_valid(region) and region.has_sites(current)
   claim request.is_met_by(region, result)
+  claim if request.is_met_by(region, current) { result == current }
   claim if request.has_room_for(current) { region.score(result) <= region.score(current) } by {
     more_sites_never_hurt(region, current, result)
   }
 
   var sites = without_repeats(current + request.pinned)
+  prove every site in current { sites.has(site) }
+  prove if request.allows(region, current) { sites == current } by {
+    repeats_add_nothing(current, request.pinned)
+  }
+
   if sites.size > request.van_count {
     cut_down(scorer, request, edit sites)
   } else {

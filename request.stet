@@ -50,3 +50,11 @@ pub fn without_repeats(sites: [Int]) -> List<Int> {
   for site in sites { kept.push_unique(site) }
   kept
 }
+
+pub proof fn repeats_add_nothing(sites: [Int], repeats: [Int]) {
+  require sites.all_distinct(site => site), every site in repeats { sites.has(site) }
+  claim distinct(sites + repeats) == sites
+
+  prove every count in 0..=sites.size { distinct(sites[..count]) == sites[..count] }
+  prove every count in 0..=repeats.size { distinct(sites + repeats[..count]) == sites }
+}

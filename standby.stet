@@ -38,6 +38,11 @@ export fn place_vans(
   claim if succeeds and not result.is_finished { request.max_swaps == result.swap_count }
   claim if succeeds and request.max_swaps is some(limit) { result.swap_count <= limit }
 
+  // If the current plan would do, nobody is sent anywhere unless the score really improves.
+  claim if succeeds and request.is_met_by(region, old sites) {
+    sites == old sites or result.score < region.score(old sites)
+  }
+
   scorer = Scorer(region)
   if covers.size != region.callouts.size { fail :wrong_cover_size }
   check_request(region, request)

@@ -66,3 +66,41 @@ test "a placement keeps every rule, from any start" (seed: u32) {
     if current.find(site) is some(van) and van < van_count { expect sites[van] == site }
   }
 }
+
+fn placed(sample: Sample, request: Request, current: [Int]) -> List<Int> {
+  var sites = copy current, covers = sample.blank_covers()
+  _ = place_vans(sample.region(), request, edit sites, edit covers) catch refusal {
+    expect sites == current and covers == sample.blank_covers()
+    fail refusal
+  }
+
+  sites
+}
+
+test "a request that can't be met is refused, and changes nothing" {
+  sample = road([0, 10, 20], areas: [4, 15], callouts: [1, 2])
+  request = Request { van_count: 2, pinned: [] }
+  expect placed(sample, Request { ..request, van_count: each(0, -1) }, [0]) fails :no_vans
+  expect placed(sample, Request { ..request, van_count: 4 }, [0]) fails :more_vans_than_sites
+  expect placed(sample, Request { ..request, pinned: [0, 1, 2] }, [0]) fails :more_pins_than_vans
+  expect placed(sample, Request { ..request, pinned: [3] }, [0]) fails :unknown_site(3)
+  expect placed(sample, Request { ..request, max_swaps: -1 }, [0]) fails :negative_max_swaps
+  expect placed(sample, request, [0, -1]) fails :unknown_site(-1)
+}
+
+test "a new pin gets a van even if that makes the score worse" {
+  sample = road([0, 50], areas: [0], callouts: [1])
+  expect placed(sample, Request { van_count: 1, pinned: [1, 1] }, [0]) == [1]
+}
+
+test "nobody moves if no callouts are expected" {
+  sample = road([0, 10, 20], areas: [0], callouts: [0])
+  expect placed(sample, Request { van_count: 2, pinned: [] }, [2, 1]) == [2, 1]
+}
+
+test "an island gets a van if the largest time stands for no road" {
+  far = u32.max_value()
+  times: List<u32> = [0, 90, far, 90, 0, far, far, far, 5]
+  sample = Sample { site_count: 3, times, callouts: [900, 800, 1], target: 30, penalty: 9 }
+  expect placed(sample, Request { van_count: 2, pinned: [] }, [0, 1]) == [0, 2]
+}

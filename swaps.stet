@@ -32,7 +32,8 @@ pub fn improve(scorer: Scorer, request: Request, edit sites: List<Int>) -> Outco
 
   proved require request.is_valid(region) and request.is_met_by(region, sites)
   claim request.is_met_by(region, sites)
-  claim result.score == region.score(sites) and result.score <= region.score(old sites)
+  claim result.score == region.score(sites)
+  claim sites == old sites or result.score < region.score(old sites)
   claim result.is_finished == no_swap_improves(region, request.pinned, sites)
   claim result.is_finished or request.max_swaps == result.swap_count
   claim if request.max_swaps is some(limit) { result.swap_count <= limit }
@@ -41,7 +42,7 @@ pub fn improve(scorer: Scorer, request: Request, edit sites: List<Int>) -> Outco
   var swap_count = 0
   loop {
     invariant request.is_met_by(region, sites)
-    invariant region.score(sites) <= region.score(old sites)
+    invariant sites == old sites or region.score(sites) < region.score(old sites)
 
     // Each swap takes at least 1 off the score, so the count can't overflow.
     invariant swap_count == 0 or region.score(sites) + swap_count <= Int.max_value()
