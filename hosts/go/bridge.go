@@ -19,13 +19,38 @@ import (
 //go:embed lib/libstandby.a
 var _ string
 
+func placeVans(region Region, request Request, current []int) (Plan, Outcome, error) {
+	call := beginCall()
+	defer call.end()
+
+	// With no capacity, the library takes its own copy of the list, on the call's heap.
+	lent := call.sites(current)
+	sites := C.standby_IntList{data: lent.data, size: lent.size}
+	covers := make([]C.standby_Cover, len(region.Callouts))
+	var result C.standby_OutcomeOrRefusal
+	status := C.standby_try_place_vans(
+		call.heap, call.region(region), call.request(request), &sites, lendCovers(covers), &result)
+	if status != C.standby_RETURNED {
+		return Plan{}, Outcome{}, stopError()
+	}
+
+	payload := unsafe.Pointer(&result.anon0)
+	if result.kind == C.standby_OutcomeOrRefusal_failed {
+		return Plan{}, Outcome{}, refusalError((*C.standby_Refusal)(payload))
+	}
+	outcome := (*C.standby_Outcome)(payload)
+	plan := Plan{Sites: readSites(sites), Cover: readCovers(covers), Score: int64(outcome.score)}
+	return plan, Outcome{SwapCount: int(outcome.swap_count), Finished: bool(outcome.is_finished)}, nil
+}
+
 func assess(region Region, sites []int) (Plan, error) {
 	call := beginCall()
 	defer call.end()
 
 	covers := make([]C.standby_Cover, len(region.Callouts))
 	var result C.standby_IntOrRefusal
-	status := C.standby_try_assess(call.heap, call.region(region), call.sites(sites), lendCovers(covers), &result)
+	status := C.standby_try_assess(
+		call.heap, call.region(region), call.sites(sites), lendCovers(covers), &result)
 	if status != C.standby_RETURNED {
 		return Plan{}, stopError()
 	}
@@ -69,6 +94,14 @@ func (call *libraryCall) region(region Region) *C.standby_Region {
 	}
 }
 
+func (call *libraryCall) request(request Request) *C.standby_Request {
+	lent := C.standby_Request{van_count: C.int64_t(request.VanCount), pinned: call.sites(request.Pinned)}
+	if request.MaxSwaps != nil {
+		lent.max_swaps = C.standby_IntOrNone{is_some: true, value: C.int64_t(*request.MaxSwaps)}
+	}
+	return &lent
+}
+
 func (call *libraryCall) numbers(numbers []uint32) C.standby_U32Slice {
 	if len(numbers) == 0 {
 		return C.standby_U32Slice{}
@@ -92,6 +125,14 @@ func (call *libraryCall) sites(sites []int) C.standby_IntSlice {
 
 func lendCovers(covers []C.standby_Cover) C.standby_MutableCoverSlice {
 	return C.standby_MutableCoverSlice{data: unsafe.SliceData(covers), size: C.size_t(len(covers))}
+}
+
+func readSites(sites C.standby_IntList) []int {
+	read := make([]int, sites.size)
+	for van, site := range unsafe.Slice(sites.data, sites.size) {
+		read[van] = int(site)
+	}
+	return read
 }
 
 var strengths = [...]Strength{
@@ -126,6 +167,12 @@ func refusalError(refusal *C.standby_Refusal) error {
 		return ErrScoreTooLarge
 	case C.standby_Refusal_no_vans:
 		return ErrNoVans
+	case C.standby_Refusal_more_vans_than_sites:
+		return ErrTooManyVans
+	case C.standby_Refusal_more_pins_than_vans:
+		return ErrTooManyPins
+	case C.standby_Refusal_negative_max_swaps:
+		return ErrMaxSwaps
 	case C.standby_Refusal_unknown_site:
 		return fmt.Errorf("%w %d", ErrUnknownSite, *(*int64)(unsafe.Pointer(&refusal.anon0)))
 	}

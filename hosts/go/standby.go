@@ -19,6 +19,23 @@ type Region struct {
 	Penalty uint16
 }
 
+// Request says what a plan must have.
+type Request struct {
+	VanCount int
+	// Pinned sites must have a van.
+	Pinned []int
+	// If MaxSwaps isn't nil, the search stops after that many swaps.
+	MaxSwaps *int
+}
+
+// Outcome says how a search ended.
+type Outcome struct {
+	SwapCount int
+	// Finished means that no single swap would improve the score. It's false only if the search
+	// reached MaxSwaps, and then another call carries on from there.
+	Finished bool
+}
+
 // Plan says where the vans wait. Set Sites, and the library fills in the rest.
 type Plan struct {
 	// Sites[van] is where that van waits.
@@ -59,7 +76,22 @@ var (
 	ErrScoreTooLarge = errors.New("standby: the score might not fit in 64 bits")
 	ErrNoVans        = errors.New("standby: a plan needs at least one van")
 	ErrUnknownSite   = errors.New("standby: unknown site")
+	ErrTooManyVans   = errors.New("standby: there are more vans than sites")
+	ErrTooManyPins   = errors.New("standby: there are more pinned sites than vans")
+	ErrMaxSwaps      = errors.New("standby: MaxSwaps is negative")
 )
+
+// Place replaces Sites, which has where the vans wait now, with where they should, and fills in
+// Cover and Score. Sites may start with any length, and may repeat a site. The plan gets new
+// slices, so a copy of it that was made earlier still has the old plan. If Place returns an error,
+// the plan is unchanged.
+func (plan *Plan) Place(region Region, request Request) (Outcome, error) {
+	placed, outcome, err := placeVans(region, request, plan.Sites)
+	if err == nil {
+		*plan = placed
+	}
+	return outcome, err
+}
 
 // Assess fills in Cover and Score for the plan's Sites as they are. Several vans may share a site.
 // If it returns an error, the plan is unchanged.

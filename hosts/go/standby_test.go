@@ -74,3 +74,38 @@ func TestAnUnknownSiteIsNamed(t *testing.T) {
 	plan := Plan{Sites: []int{-5}}
 	expectEqual(t, plan.Assess(road()).Error(), "standby: unknown site -5")
 }
+
+func TestPlace(t *testing.T) {
+	plan := Plan{Sites: []int{1, 0}}
+	before := plan
+	outcome, err := plan.Place(road(), Request{VanCount: 2})
+	expectEqual(t, err, nil)
+	expectEqual(t, outcome, Outcome{SwapCount: 1, Finished: true})
+	expectEqual(t, plan, Plan{
+		Sites: []int{1, 2},
+		Cover: []Cover{
+			{Responder{0, 6}, &Responder{1, 28}, Single},
+			{Responder{0, 5}, &Responder{1, 17}, Single},
+			{Responder{1, 2}, &Responder{0, 20}, Single},
+		},
+		Score: 6 + 2*5 + 3*2,
+	})
+	expectEqual(t, before.Sites, []int{1, 0})
+}
+
+func TestPlaceRefusals(t *testing.T) {
+	negative := -1
+	for want, request := range map[error]Request{
+		ErrNoVans:      {},
+		ErrTooManyVans: {VanCount: 4},
+		ErrTooManyPins: {VanCount: 1, Pinned: []int{0, 1}},
+		ErrUnknownSite: {VanCount: 1, Pinned: []int{3}},
+		ErrMaxSwaps:    {VanCount: 1, MaxSwaps: &negative},
+	} {
+		plan := Plan{Sites: []int{1, 0}, Score: 7}
+		if _, err := plan.Place(road(), request); !errors.Is(err, want) {
+			t.Errorf("got %v, want %v", err, want)
+		}
+		expectEqual(t, plan, Plan{Sites: []int{1, 0}, Score: 7})
+	}
+}

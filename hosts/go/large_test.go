@@ -1,0 +1,115 @@
+package standby
+
+import (
+	"fmt"
+	"math"
+	"math/rand"
+	"slices"
+	"sync"
+	"testing"
+)
+
+// county scatters sites and areas over a square that takes two hours to cross. Times are seconds.
+func county(siteCount, areaCount int) Region {
+	random := rand.New(rand.NewSource(1))
+	point := func() [2]float64 { return [2]float64{7200 * random.Float64(), 7200 * random.Float64()} }
+
+	region := Region{SiteCount: siteCount, Target: 1200, Penalty: 3}
+	areas := make([][2]float64, areaCount)
+	for area := range areas {
+		areas[area] = point()
+		region.Callouts = append(region.Callouts, uint32(random.Intn(500)))
+	}
+	for range siteCount {
+		site := point()
+		for _, area := range areas {
+			region.Times = append(region.Times, uint32(math.Hypot(site[0]-area[0], site[1]-area[1])))
+		}
+	}
+	return region
+}
+
+func plainScore(region Region, sites []int) (score int64) {
+	for area, callouts := range region.Callouts {
+		wait := int64(math.MaxInt64)
+		for _, site := range sites {
+			wait = min(wait, int64(region.Times[site*len(region.Callouts)+area]))
+		}
+		score += int64(callouts) * (wait + int64(region.Penalty)*max(wait-int64(region.Target), 0))
+	}
+	return score
+}
+
+func TestNoSwapImprovesAFullSizePlan(t *testing.T) {
+	region, pinned := county(300, 1000), []int{7, 250}
+	var plan Plan
+	outcome, err := plan.Place(region, Request{VanCount: 12, Pinned: pinned})
+	expectEqual(t, err, nil)
+	expectEqual(t, outcome.Finished, true)
+	expectEqual(t, len(plan.Sites), 12)
+	expectEqual(t, plan.Sites[:len(pinned)], pinned)
+	expectEqual(t, plan.Score, plainScore(region, plan.Sites))
+
+	for van := len(pinned); van < len(plan.Sites); van++ {
+		moved := slices.Clone(plan.Sites)
+		for site := range region.SiteCount {
+			moved[van] = site
+			if plainScore(region, moved) < plan.Score {
+				t.Fatalf("van %d would do better at site %d", van, site)
+			}
+		}
+	}
+}
+
+func TestALimitedSearchCarriesOn(t *testing.T) {
+	region, one := county(100, 300), 1
+	plan := Plan{Sites: []int{0, 1, 2, 3, 4, 5}}
+	whole := plan
+	outcome, err := whole.Place(region, Request{VanCount: 6})
+	expectEqual(t, err, nil)
+	expectEqual(t, outcome.SwapCount > 1, true)
+
+	for step := 1; step <= outcome.SwapCount; step++ {
+		got, err := plan.Place(region, Request{VanCount: 6, MaxSwaps: &one})
+		expectEqual(t, err, nil)
+		expectEqual(t, got, Outcome{SwapCount: 1, Finished: step == outcome.SwapCount})
+	}
+	expectEqual(t, plan.Score, whole.Score)
+}
+
+func TestGoroutinesShareARegion(t *testing.T) {
+	region := county(100, 300)
+	place := func(vanCount int) (plan Plan) {
+		_, err := plan.Place(region, Request{VanCount: vanCount})
+		expectEqual(t, err, nil)
+		return plan
+	}
+
+	plans := make([]Plan, 16)
+	var group sync.WaitGroup
+	for i := range plans {
+		group.Add(1)
+		go func() {
+			defer group.Done()
+			plans[i] = place(i + 1)
+		}()
+	}
+	group.Wait()
+
+	for i, plan := range plans {
+		expectEqual(t, plan, place(i+1))
+	}
+}
+
+func BenchmarkPlaceADozenVans(b *testing.B) {
+	for _, size := range []struct{ sites, areas int }{{300, 1000}, {500, 5000}, {1000, 20000}} {
+		region := county(size.sites, size.areas)
+		b.Run(fmt.Sprintf("%d sites, %d areas", size.sites, size.areas), func(b *testing.B) {
+			for range b.N {
+				if _, err := new(Plan).Place(region, Request{VanCount: 12}); err != nil {
+					b.Fatal(err)
+				}
+			}
+		})
+	}
+}
