@@ -1,0 +1,85 @@
+// The demo replans four vans in an invented county, and shows where cover is still weak.
+package main
+
+import (
+	"fmt"
+	"log"
+	"math"
+
+	"standby"
+)
+
+// Each town is both an area and a site. Its position is in km, and its callouts are for a year.
+var towns = []struct {
+	name     string
+	x, y     float64
+	callouts uint32
+}{
+	{"Ashby", 20, 20, 900},
+	{"Brigg", 27, 24, 420},
+	{"Colne", 13, 26, 310},
+	{"Dunster", 24, 9, 260},
+	{"Elham", 45, 30, 540},
+	{"Frome", 54, 38, 180},
+	{"Goole", 6, 46, 350},
+	{"Hawes", 16, 52, 120},
+	{"Ilkley", 42, 6, 280},
+	{"Jarrow", 72, 14, 20},
+}
+
+// The depot is in Ashby, and always has a van.
+const depot = 0
+
+var warnings = map[standby.Strength]string{
+	standby.Late:   "  no van in time",
+	standby.Single: "  no backup in time",
+}
+
+// county gives times in minutes, for straight roads at 60 km/h.
+func county() standby.Region {
+	region := standby.Region{SiteCount: len(towns), Target: 25, Penalty: 3}
+	for _, site := range towns {
+		region.Callouts = append(region.Callouts, site.callouts)
+		for _, area := range towns {
+			minutes := math.Round(math.Hypot(site.x-area.x, site.y-area.y))
+			region.Times = append(region.Times, uint32(minutes))
+		}
+	}
+	return region
+}
+
+func main() {
+	region := county()
+	current := standby.Plan{Sites: []int{depot, 1, 2, 3}}
+	if err := current.Assess(region); err != nil {
+		log.Fatal(err)
+	}
+
+	plan := current
+	outcome, err := plan.Place(region, standby.Request{VanCount: 4, Pinned: []int{depot}})
+	if err != nil {
+		log.Fatal(err)
+	}
+
+	fmt.Printf("%d swaps took the score from %d to %d.\n\n", outcome.SwapCount, current.Score, plan.Score)
+	for van, site := range plan.Sites {
+		if from := current.Sites[van]; from == site {
+			fmt.Printf("Van %d stays in %s\n", van, towns[site].name)
+		} else {
+			fmt.Printf("Van %d moves from %s to %s\n", van, towns[from].name, towns[site].name)
+		}
+	}
+
+	fmt.Println("\nArea     First          Backup")
+	for area, cover := range plan.Cover {
+		fmt.Printf("%-8s %s  %s%s\n",
+			towns[area].name, describe(&cover.First), describe(cover.Backup), warnings[cover.Strength])
+	}
+}
+
+func describe(responder *standby.Responder) string {
+	if responder == nil {
+		return "none"
+	}
+	return fmt.Sprintf("van %d, %2d min", responder.Van, responder.Time)
+}
