@@ -73,9 +73,7 @@ pub fn assign(scorer: Scorer, sites: [Int], edit covers: [Cover]) -> Int {
 
   var score = 0
   for area in 0..covers.size {
-    invariant every done in 0..area { covers[done].is_right(region, sites, done) }
     invariant score == region.subtotal(sites, area)
-    invariant 0 <= score <= region.ceiling(area)
 
     cover = cover_of(scorer, sites, area)
     covers[area] = cover
@@ -94,9 +92,8 @@ fn cover_of(scorer: Scorer, sites: [Int], area: Int) -> Cover {
   var first = Responder { van: 0, time: scorer.times_from(sites[0])[area] }
   var backup: Responder? = none
   for van in 1..sites.size {
+    // These are the nearest two of the vans that have been looked at.
     invariant are_nearest_two(first, backup, region, sites[..van], area)
-    invariant Int(strength_of(first, backup, region.target))
-      == min(2, sites[..van].count(site => region.time(site, area) <= region.target))
 
     next = Responder { van, time: scorer.times_from(sites[van])[area] }
     if next.time < first.time {

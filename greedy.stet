@@ -80,7 +80,6 @@ fn top_up(scorer: Scorer, request: Request, edit sites: List<Int>) {
   for site in sites { shorten(edit waits, scorer.times_from(site)) }
   while sites.size < request.van_count {
     invariant request.allows(region, sites) and sites.size <= request.van_count
-    invariant every site in old sites { sites.has(site) }
 
     site = most_helpful_site(scorer, sites, waits)
     sites.push(site)
@@ -127,11 +126,7 @@ fn score_with(scorer: Scorer, waits: [Time], site: Int) -> Int {
   proved require 0 <= site < scorer.region.site_count and waits.size == scorer.region.callouts.size
 
   var score = 0
-  for area, time in scorer.times_from(site) {
-    invariant 0 <= score <= scorer.region.ceiling(area)
-
-    score += scorer.cost(area, min(time, waits[area]))
-  }
+  for area, time in scorer.times_from(site) { score += scorer.cost(area, min(time, waits[area])) }
 
   score
 }

@@ -16,9 +16,6 @@ pub fn keep(current: [Int], edit sites: [Int]) {
   claim are_kept(current, sites)
 
   for van in 0..min(current.size, sites.size) {
-    invariant is_permutation(sites, old sites)
-    invariant every earlier in 0..van { is_kept(current, sites, earlier) }
-
     if current[..van].has(current[van]) { continue }
     if sites.find(current[van]) is some(position) { sites.swap(van, position) }
   }

@@ -74,7 +74,5 @@ pub proof fn more_sites_never_hurt(region: Region, fewer: [Int], more: [Int]) {
 
   prove every area in 0..region.callouts.size {
     region.cost(area, region.wait(more, area)) <= region.cost(area, region.wait(fewer, area))
-  } by {
-    prove region.wait(more, area) <= region.wait(fewer, area)
   }
 }

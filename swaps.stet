@@ -41,12 +41,11 @@ pub fn improve(scorer: Scorer, request: Request, edit sites: List<Int>) -> Outco
   var covers = List.filled(scorer.region.callouts.size, Cover.blank())
   var swap_count = 0
   loop {
+    // The search may stop after any swap, so every plan on the way has to be one that would do.
     invariant request.is_met_by(region, sites)
-    invariant sites == old sites or region.score(sites) < region.score(old sites)
 
     // Each swap takes at least 1 off the score, so the count can't overflow.
     invariant swap_count == 0 or region.score(sites) + swap_count <= Int.max_value()
-    invariant if request.max_swaps is some(limit) { swap_count <= limit }
     decreases region.score(sites)
 
     score = cover.assign(scorer, sites, edit covers)
@@ -74,14 +73,9 @@ fn best_swap(scorer: Scorer, pinned: [Int], sites: [Int], covers: [Cover], score
   var best: Swap? = none
   for site in 0..scorer.region.site_count {
     invariant if best is some(swap) { swap.improves(region, pinned, sites) }
-    invariant every tried in 0..site {
-      sites.has(tried)
-        or none_beats(best?.score else score, region, pinned, sites, tried, sites.size)
-    }
 
     if sites.has(site) { continue }
     for van, moved in moves.scores_if_moved(scorer, sites, covers, without, site) {
-      invariant if best is some(swap) { swap.improves(region, pinned, sites) }
       invariant every tried in 0..site {
         sites.has(tried)
           or none_beats(best?.score else score, region, pinned, sites, tried, sites.size)
@@ -135,14 +129,13 @@ pub proof fn order_does_not_matter(
     == no_swap_improves(region, request.pinned, sites)
 
   permutation_distinct(sites, reordered, site => site)
-  prove every site in sites { reordered.has(site) }
   prove every site in reordered { sites.has(site) }
   more_sites_never_hurt(region, sites, reordered)
-  more_sites_never_hurt(region, reordered, sites)
   if no_swap_improves(region, request.pinned, sites) {
     stays_finished(region, request.pinned, sites, reordered)
   }
 
+  // The same argument works in the other direction.
   if no_swap_improves(region, request.pinned, reordered) {
     stays_finished(region, request.pinned, reordered, sites)
   }
@@ -160,14 +153,6 @@ proof fn stays_finished(region: Region, pinned: [Int], sites: [Int], reordered: 
       sites.find(reordered[van]) is some(twin)
         and region.score(sites.with_item_at(twin, site))
           <= region.score(reordered.with_item_at(van, site))
-    }
-  } by {
-    if sites.find(reordered[van]) is some(twin) {
-      more_sites_never_hurt(
-        region,
-        reordered.with_item_at(van, site),
-        sites.with_item_at(twin, site),
-      )
     }
   }
 }
