@@ -3,6 +3,7 @@
 import random
 import ./cover { Cover, Responder, Strength }
 import ./region { Region }
+import ./swaps { Outcome }
 
 // Owns the lists that a Region borrows.
 pub data Sample {
@@ -122,4 +123,16 @@ pub fn Sample.after_best_swap(self, pinned: [Int], sites: [Int]) -> List<Int>? {
 
   best = try plans.min_by(plan => @score(plan))
   if @score(best) < @score(sites) { best } else { none }
+}
+
+// Makes the best swap until none helps or the limit is reached.
+pub fn Sample.search(self, pinned: [Int], start: [Int], max_swaps: Int?) -> (List<Int>, Outcome) {
+  var sites = copy start, swap_count = 0
+  while @after_best_swap(pinned, sites) is some(better) and max_swaps != swap_count {
+    sites = better
+    swap_count += 1
+  }
+
+  is_finished = @after_best_swap(pinned, sites) is none
+  (sites, Outcome { score: @score(sites), swap_count, is_finished })
 }

@@ -67,6 +67,47 @@ test "a placement keeps every rule, from any start" (seed: u32) {
   }
 }
 
+// Returns the sites in order of number, since which van takes a new site is left open.
+fn placement(sample: Sample, request: Request, current: [Int]) -> (List<Int>, Outcome) {
+  var sites = copy current, covers = sample.blank_covers()
+  outcome = place_vans(sample.region(), request, edit sites, edit covers)
+  (sites.sorted(), outcome)
+}
+
+test "a whole placement matches the plain version" (seed: u32) {
+  var rng = random.new(seed)
+  sample = random_sample(edit rng)
+
+  // Few vans and fewer pins leave room for several swaps.
+  van_count = 1 + rng.below(sample.site_count.ceil_div(each(1, 2)))
+  pinned = sample.random_sites(rng.below(van_count.ceil_div(2) + 1), edit rng)
+  current = sample.random_sites(each(0, van_count - 1, van_count, van_count + 2), edit rng)
+
+  start = sample.greedy(van_count, pinned, current)
+  limits: List<Int?> = [none, 0, 1, 2]
+  for max_swaps in limits {
+    (sites, outcome) = sample.search(pinned, start, max_swaps)
+    expect placement(sample, Request { van_count, pinned, max_swaps }, current)
+      == (sites.sorted(), outcome)
+  }
+}
+
+test "adding or giving up a site isn't a swap, and a later swap can undo it" {
+  // The middle site is best for one van, but not for two.
+  sample = road([0, 10, 20], areas: [0, 10, 20], callouts: [3, 2, 4])
+  request = Request { van_count: 2, pinned: [] }
+  expect placement(sample, Request { ..request, max_swaps: 0 }, [])
+    == ([1, 2], Outcome { score: 30, swap_count: 0, is_finished: false })
+  expect placement(sample, request, [])
+    == ([0, 2], Outcome { score: 20, swap_count: 1, is_finished: true })
+
+  request_one = Request { van_count: 1, pinned: [] }
+  expect placement(sample, Request { ..request_one, max_swaps: 0 }, [0, 1, 2])
+    == ([2], Outcome { score: 80, swap_count: 0, is_finished: false })
+  expect placement(sample, request_one, [0, 1, 2])
+    == ([1], Outcome { score: 70, swap_count: 1, is_finished: true })
+}
+
 fn placed(sample: Sample, request: Request, current: [Int]) -> List<Int> {
   var sites = copy current, covers = sample.blank_covers()
   _ = place_vans(sample.region(), request, edit sites, edit covers) catch refusal {

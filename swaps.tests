@@ -48,13 +48,6 @@ test "the search matches the plain version" (seed: u32) {
   sample = random_sample(edit rng)
   start = Set.of(sample.random_sites(1 + rng.below(6), edit rng)).keys()
   pinned = start.filter(_ => rng.below(4) == 0)
-
-  var sites = start, swap_count = 0
-  while sample.after_best_swap(pinned, sites) is some(better) {
-    sites = better
-    swap_count += 1
-  }
-
-  outcome = Outcome { score: sample.score(sites), swap_count, is_finished: true }
-  expect search(sample, start, pinned) == (sites, outcome)
+  max_swaps: Int? = each(none, 0, 1, 2)
+  expect search(sample, start, pinned, max_swaps) == sample.search(pinned, start, max_swaps)
 }
