@@ -29,17 +29,6 @@ func county(siteCount, areaCount int) Region {
 	return region
 }
 
-func plainScore(region Region, sites []int) (score int64) {
-	for area, callouts := range region.Callouts {
-		wait := int64(math.MaxInt64)
-		for _, site := range sites {
-			wait = min(wait, int64(region.Times[site*len(region.Callouts)+area]))
-		}
-		score += int64(callouts) * (wait + int64(region.Penalty)*max(wait-int64(region.Target), 0))
-	}
-	return score
-}
-
 func TestNoSwapImprovesAFullSizePlan(t *testing.T) {
 	region, pinned := county(300, 1000), []int{7, 250}
 	var plan Plan
@@ -48,7 +37,7 @@ func TestNoSwapImprovesAFullSizePlan(t *testing.T) {
 	expectEqual(t, outcome.Finished, true)
 	expectEqual(t, len(plan.Sites), 12)
 	expectEqual(t, plan.Sites[:len(pinned)], pinned)
-	expectEqual(t, plan.Score, plainScore(region, plan.Sites))
+	expectEqual(t, plan, plainPlan(region, plan.Sites))
 
 	for van := len(pinned); van < len(plan.Sites); van++ {
 		moved := slices.Clone(plan.Sites)
@@ -59,6 +48,11 @@ func TestNoSwapImprovesAFullSizePlan(t *testing.T) {
 			}
 		}
 	}
+}
+
+func TestAFullSizeReplanMatchesThePlainVersion(t *testing.T) {
+	current := []int{0, 1, 2, 3, 4, 5, 6, 7, 8, 9, 10, 11}
+	expectPlainPlacement(t, county(300, 1000), Request{VanCount: 12, Pinned: []int{7, 299}}, current)
 }
 
 func TestALimitedSearchCarriesOn(t *testing.T) {

@@ -1,0 +1,199 @@
+package standby
+
+// This file has a slow, obvious reading of the README, and compares what Go callers get with it.
+// The proofs stop at the library's edge, so only tests can catch a slip in bridge.go.
+
+import (
+	"cmp"
+	"math"
+	"math/rand"
+	"slices"
+	"testing"
+)
+
+func plainScore(region Region, sites []int) (score int64) {
+	for area, callouts := range region.Callouts {
+		wait := int64(math.MaxInt64)
+		for _, site := range sites {
+			wait = min(wait, int64(region.Times[site*len(region.Callouts)+area]))
+		}
+		score += int64(callouts) * (wait + int64(region.Penalty)*max(wait-int64(region.Target), 0))
+	}
+	return score
+}
+
+func plainCover(region Region, sites []int, area int) Cover {
+	var vans []Responder
+	onTime := 0
+	for van, site := range sites {
+		time := region.Times[site*len(region.Callouts)+area]
+		vans = append(vans, Responder{van, time})
+		if time <= region.Target {
+			onTime++
+		}
+	}
+	slices.SortStableFunc(vans, func(a, b Responder) int { return cmp.Compare(a.Time, b.Time) })
+
+	cover := Cover{First: vans[0], Strength: []Strength{Late, Single, BackedUp}[min(onTime, 2)]}
+	if len(vans) > 1 {
+		cover.Backup = &vans[1]
+	}
+	return cover
+}
+
+func plainPlan(region Region, sites []int) Plan {
+	plan := Plan{Sites: slices.Clone(sites), Score: plainScore(region, sites)}
+	for area := range region.Callouts {
+		plan.Cover = append(plan.Cover, plainCover(region, sites, area))
+	}
+	return plan
+}
+
+// bestOf returns the first of the choices that has the lowest score.
+func bestOf(region Region, choices [][]int) []int {
+	return slices.MinFunc(choices, func(a, b []int) int {
+		return cmp.Compare(plainScore(region, a), plainScore(region, b))
+	})
+}
+
+func plainStart(region Region, request Request, current []int) (sites []int) {
+	for _, site := range slices.Concat(current, request.Pinned) {
+		if !slices.Contains(sites, site) {
+			sites = append(sites, site)
+		}
+	}
+	for len(sites) < request.VanCount {
+		var choices [][]int
+		for site := range region.SiteCount {
+			if !slices.Contains(sites, site) {
+				choices = append(choices, append(slices.Clone(sites), site))
+			}
+		}
+		sites = bestOf(region, choices)
+	}
+	for len(sites) > request.VanCount {
+		var choices [][]int
+		for van, site := range sites {
+			if !slices.Contains(request.Pinned, site) {
+				choices = append(choices, slices.Concat(sites[:van], sites[van+1:]))
+			}
+		}
+		sites = bestOf(region, choices)
+	}
+	return sites
+}
+
+func plainPlace(region Region, request Request, current []int) ([]int, Outcome) {
+	sites := plainStart(region, request, current)
+	for swapCount := 0; ; swapCount++ {
+		// Staying put comes first, so it wins a tie.
+		choices := [][]int{sites}
+		for site := range region.SiteCount {
+			for van := range sites {
+				if !slices.Contains(sites, site) && !slices.Contains(request.Pinned, sites[van]) {
+					choices = append(choices, slices.Concat(sites[:van], []int{site}, sites[van+1:]))
+				}
+			}
+		}
+		best := bestOf(region, choices)
+		finished := slices.Equal(best, sites)
+		if finished || request.MaxSwaps != nil && *request.MaxSwaps == swapCount {
+			return sites, Outcome{SwapCount: swapCount, Finished: finished}
+		}
+		sites = best
+	}
+}
+
+// Narrow times make ties, and each kind of number is sometimes as wide as its type.
+func randomRegion(random *rand.Rand) Region {
+	// A score has a bit for each bit of a time, a callout and the penalty, and 4 for the areas.
+	widths := []struct{ time, callout, penalty int }{
+		{1, 1, 1}, {2, 2, 0}, {7, 9, 3}, {32, 11, 16}, {11, 32, 16}, {32, 27, 0},
+	}
+	width := widths[random.Intn(len(widths))]
+	number := func(bits int) uint32 { return uint32(random.Int63n(1 << bits)) }
+
+	region := Region{
+		SiteCount: 1 + random.Intn(16),
+		Target:    number(width.time),
+		Penalty:   uint16(number(width.penalty)),
+	}
+	for range 1 + random.Intn(16) {
+		region.Callouts = append(region.Callouts, number(width.callout))
+	}
+	for range region.SiteCount * len(region.Callouts) {
+		region.Times = append(region.Times, number(width.time))
+	}
+	return region
+}
+
+// The same site may come up more than once.
+func randomSites(random *rand.Rand, region Region, count int) []int {
+	sites := make([]int, count)
+	for van := range sites {
+		sites[van] = random.Intn(region.SiteCount)
+	}
+	return sites
+}
+
+func sorted(sites []int) []int {
+	sites = slices.Clone(sites)
+	slices.Sort(sites)
+	return sites
+}
+
+func TestAssessMatchesThePlainVersion(t *testing.T) {
+	for seed := range int64(2000) {
+		random := rand.New(rand.NewSource(seed))
+		region := randomRegion(random)
+		sites := randomSites(random, region, 1+random.Intn(14))
+
+		plan := Plan{Sites: slices.Clone(sites)}
+		expectEqual(t, plan.Assess(region), nil)
+		expectEqual(t, plan, plainPlan(region, sites))
+		if t.Failed() {
+			t.Fatalf("seed %d: %+v, sites %v", seed, region, sites)
+		}
+	}
+}
+
+// expectPlainPlacement compares all that Place hands back with the plain version.
+func expectPlainPlacement(t *testing.T, region Region, request Request, current []int) {
+	t.Helper()
+	wantSites, wantOutcome := plainPlace(region, request, current)
+
+	plan := Plan{Sites: slices.Clone(current)}
+	outcome, err := plan.Place(region, request)
+	if err != nil {
+		t.Error(err)
+		return
+	}
+	expectEqual(t, outcome, wantOutcome)
+	expectEqual(t, plan, plainPlan(region, plan.Sites))
+
+	// Which van takes a new site is left open, but one whose site is still chosen stays there.
+	expectEqual(t, sorted(plan.Sites), sorted(wantSites))
+	for van, site := range plan.Sites {
+		if first := slices.Index(current, site); 0 <= first && first < request.VanCount {
+			expectEqual(t, van, first)
+		}
+	}
+}
+
+func TestPlaceMatchesThePlainVersion(t *testing.T) {
+	zero, one, two := 0, 1, 2
+	for seed := range int64(2000) {
+		random := rand.New(rand.NewSource(seed))
+		region := randomRegion(random)
+		vanCount := 1 + random.Intn(region.SiteCount)
+		pinned := randomSites(random, region, random.Intn(1+random.Intn(vanCount+1)))
+		current := randomSites(random, region, random.Intn(2*vanCount+2))
+
+		for _, limit := range []*int{nil, &zero, &one, &two} {
+			expectPlainPlacement(t, region, Request{vanCount, pinned, limit}, current)
+		}
+		if t.Failed() {
+			t.Fatalf("seed %d: %+v, %d vans, pinned %v, current %v", seed, region, vanCount, pinned, current)
+		}
+	}
+}
