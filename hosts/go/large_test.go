@@ -86,6 +86,11 @@ func TestGoroutinesShareARegion(t *testing.T) {
 		go func() {
 			defer group.Done()
 			plans[i] = place(i + 1)
+			for range 50 {
+				assessed := Plan{Sites: plans[i].Sites}
+				expectEqual(t, assessed.Assess(region), nil)
+				expectEqual(t, assessed, plans[i])
+			}
 		}()
 	}
 	group.Wait()
