@@ -2,6 +2,7 @@
 
 import ./cover { Cover }
 import ./moves
+import ./positions { new_count }
 import ./region { Time, more_sites_never_hurt }
 import ./request { Request, distinct, repeats_add_nothing, without_repeats }
 import ./scorer { Scorer }
@@ -13,6 +14,7 @@ pub fn starting_sites(scorer: Scorer, request: Request, current: [Int]) -> List<
   proved require request.is_valid(region) and region.has_sites(current)
   claim request.is_met_by(region, result)
   claim if request.is_met_by(region, current) { result == current }
+  claim new_count(current + request.pinned, result) <= request.spare_vans(current)
   claim if request.has_room_for(current) { region.score(result) <= region.score(current) } by {
     more_sites_never_hurt(region, current, result)
   }
@@ -39,6 +41,7 @@ fn cut_down(scorer: Scorer, request: Request, edit sites: List<Int>) {
   proved require request.is_valid(region) and request.allows(region, sites)
   proved require sites.size >= request.van_count
   claim request.is_met_by(region, sites)
+  claim every site in sites { (old sites).has(site) }
 
   var covers = List.filled(scorer.region.callouts.size, Cover.blank())
   while sites.size > request.van_count {
@@ -74,7 +77,7 @@ fn top_up(scorer: Scorer, request: Request, edit sites: List<Int>) {
   proved require request.is_valid(region) and request.allows(region, sites)
   proved require sites.size <= request.van_count
   claim request.is_met_by(region, sites)
-  claim every site in old sites { sites.has(site) }
+  claim (old sites).is_prefix_of(sites)
 
   var waits = List.filled(scorer.region.callouts.size, scorer.slowest)
   for site in sites { shorten(edit waits, scorer.times_from(site)) }

@@ -11,9 +11,22 @@ spec fn is_kept(current: [Int], sites: [Int], van: Int) -> Bool {
   sites[van] == current[van] or not sites.has(current[van]) or current[..van].has(current[van])
 }
 
+// How many of the vans that are in both lists have a different site in each.
+pub spec fn moved_count(current: [Int], sites: [Int]) -> Int {
+  range_list(0, min(current.size, sites.size)).count(van => sites[van] != current[van])
+}
+
+// How many of the sites aren't among the known ones.
+pub spec fn new_count(known: [Int], sites: [Int]) -> Int {
+  sites.count(site => not known.has(site))
+}
+
 pub fn keep(current: [Int], edit sites: [Int]) {
   claim is_permutation(sites, old sites)
   claim are_kept(current, sites)
+  claim if current.all_distinct(site => site) {
+    moved_count(current, sites) <= moved_count(current, old sites)
+  }
 
   for van in 0..min(current.size, sites.size) {
     if current[..van].has(current[van]) { continue }

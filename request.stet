@@ -33,6 +33,11 @@ pub spec fn Request.has_room_for(self, sites: [Int]) -> Bool {
   distinct(sites + @pinned).size <= @van_count
 }
 
+// How many vans are left once all of these sites and all of the pins have one.
+pub spec fn Request.spare_vans(self, sites: [Int]) -> Int {
+  max(@van_count - distinct(sites + @pinned).size, 0)
+}
+
 // The first mention of each site.
 pub spec fn distinct(sites: [Int]) -> [Int] {
   claim result.all_distinct(site => site)

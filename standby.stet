@@ -38,6 +38,21 @@ export fn place_vans(
   claim if succeeds and not result.is_finished { request.max_swaps == result.swap_count }
   claim if succeeds and request.max_swaps is some(limit) { result.swap_count <= limit }
 
+  // No van is moved without being counted, and no swap is counted that didn't lower the score.
+  claim if succeeds { result.swap_count >= 0 }
+  claim if succeeds and request.is_met_by(region, old sites) {
+    positions.moved_count(old sites, sites) <= result.swap_count
+  }
+
+  claim if succeeds {
+    positions.new_count(old sites + request.pinned, sites)
+      <= request.spare_vans(old sites) + result.swap_count
+  }
+
+  claim if succeeds and request.has_room_for(old sites) {
+    result.score + result.swap_count <= region.score(old sites)
+  }
+
   // If the current plan would do, nobody is sent anywhere unless the score really improves.
   claim if succeeds and request.is_met_by(region, old sites) {
     sites == old sites or result.score < region.score(old sites)

@@ -2,6 +2,7 @@
 
 import ./cover { Cover }
 import ./moves
+import ./positions { moved_count, new_count }
 import ./region { Region, more_sites_never_hurt }
 import ./request { Request }
 import ./scorer { Scorer }
@@ -33,7 +34,10 @@ pub fn improve(scorer: Scorer, request: Request, edit sites: List<Int>) -> Outco
   proved require request.is_valid(region) and request.is_met_by(region, sites)
   claim request.is_met_by(region, sites)
   claim result.score == region.score(sites)
-  claim sites == old sites or result.score < region.score(old sites)
+  claim (sites == old sites) == (result.swap_count == 0)
+  claim result.swap_count >= 0 and result.score + result.swap_count <= region.score(old sites)
+  claim moved_count(old sites, sites) <= result.swap_count
+  claim new_count(old sites, sites) <= result.swap_count
   claim result.is_finished == no_swap_improves(region, request.pinned, sites)
   claim result.is_finished or request.max_swaps == result.swap_count
   claim if request.max_swaps is some(limit) { result.swap_count <= limit }
@@ -46,6 +50,10 @@ pub fn improve(scorer: Scorer, request: Request, edit sites: List<Int>) -> Outco
 
     // Each swap takes at least 1 off the score, so the count can't overflow.
     invariant swap_count == 0 or region.score(sites) + swap_count <= Int.max_value()
+    invariant swap_count >= 0 and region.score(sites) + swap_count <= region.score(old sites)
+    invariant if swap_count == 0 { sites == old sites }
+    invariant moved_count(old sites, sites) <= swap_count
+    invariant new_count(old sites, sites) <= swap_count
     decreases region.score(sites)
 
     score = cover.assign(scorer, sites, edit covers)
