@@ -1,9 +1,10 @@
 // Makes a first plan that meets the request, by adding or giving up one site at a time.
 
 import ./cover { Cover }
+import ./method
 import ./moves
 import ./positions { new_count }
-import ./region { Time, more_sites_never_hurt }
+import ./region { Region, Time, more_sites_never_hurt }
 import ./request { Request, distinct, repeats_add_nothing, without_repeats }
 import ./scorer { Scorer }
 
@@ -12,6 +13,7 @@ pub fn starting_sites(scorer: Scorer, request: Request, current: [Int]) -> List<
   spec region = scorer.region
 
   proved require request.is_valid(region) and region.has_sites(current)
+  claim result == method.first_plan(region, request, current)
   claim request.is_met_by(region, result)
   claim if request.is_met_by(region, current) { result == current }
   claim new_count(current + request.pinned, result) <= request.spare_vans(current)
@@ -42,17 +44,26 @@ fn cut_down(scorer: Scorer, request: Request, edit sites: List<Int>) {
   proved require sites.size >= request.van_count
   claim request.is_met_by(region, sites)
   claim every site in sites { (old sites).has(site) }
+  claim sites
+    == method.after_removals(region, request.pinned, old sites, (old sites).size - sites.size)
 
   var covers = List.filled(scorer.region.callouts.size, Cover.blank())
   while sites.size > request.van_count {
     invariant request.allows(region, sites) and sites.size >= request.van_count
+    invariant sites.size <= (old sites).size
+    invariant sites
+      == method.after_removals(region, request.pinned, old sites, (old sites).size - sites.size)
 
     _ = cover.assign(scorer, sites, edit covers)
     scores = moves.scores_without(scorer, sites, covers)
     var least_missed: Int? = none
     for van, site in sites {
       invariant match least_missed {
-        some(best) => 0 <= best < sites.size and not request.pinned.has(sites[best])
+        some(best) => 0 <= best < van
+          and not request.pinned.has(sites[best])
+          and every other in 0..van {
+            request.pinned.has(sites[other]) or (scores[best], best) <= (scores[other], other)
+          }
         none => every earlier in sites[..van] { request.pinned.has(earlier) }
       }
 
@@ -66,6 +77,8 @@ fn cut_down(scorer: Scorer, request: Request, edit sites: List<Int>) {
       if least_missed is none { pigeonhole(sites, site => site, distinct(request.pinned)) }
     }
 
+    prove least_missed is some(best) and method.is_missed_least(region, request.pinned, sites, best)
+    prove method.best_removal(region, request.pinned, sites) == least_missed
     _ = sites.remove(least_missed else never)
   }
 }
@@ -78,20 +91,36 @@ fn top_up(scorer: Scorer, request: Request, edit sites: List<Int>) {
   proved require sites.size <= request.van_count
   claim request.is_met_by(region, sites)
   claim (old sites).is_prefix_of(sites)
+  claim sites == method.after_additions(region, old sites, sites.size - (old sites).size)
 
   var waits = List.filled(scorer.region.callouts.size, scorer.slowest)
-  for site in sites { shorten(edit waits, scorer.times_from(site)) }
+  for van, site in sites {
+    invariant are_waits(waits, region, sites[..van])
+
+    shorten(edit waits, scorer.times_from(site))
+  }
+
   while sites.size < request.van_count {
     invariant request.allows(region, sites) and sites.size <= request.van_count
+    invariant are_waits(waits, region, sites)
+    invariant sites.size >= (old sites).size
+    invariant sites == method.after_additions(region, old sites, sites.size - (old sites).size)
 
     site = most_helpful_site(scorer, sites, waits)
+    prove method.best_addition(region, sites) == site
     sites.push(site)
     shorten(edit waits, scorer.times_from(site))
   }
 }
 
+spec fn are_waits(waits: [Time], region: Region, sites: [Int]) -> Bool {
+  waits.size == region.callouts.size
+    and every area, wait in waits { wait == region.wait(sites, area) }
+}
+
 fn shorten(edit waits: [Time], times: [Time]) {
   require waits.size == times.size
+  claim every area, wait in waits { wait == min((old waits)[area], times[area]) }
 
   for area, time in times { waits[area] = min(waits[area], time) }
 }
@@ -99,18 +128,29 @@ fn shorten(edit waits: [Time], times: [Time]) {
 fn most_helpful_site(scorer: Scorer, sites: [Int], waits: [Time]) -> Int {
   spec region = scorer.region
 
-  proved require sites.size < region.site_count and waits.size == region.callouts.size
-  claim 0 <= result < region.site_count and not sites.has(result)
+  proved require sites.size < region.site_count and are_waits(waits, region, sites)
+  claim 0 <= result < region.site_count and method.helps_most(region, sites, result)
 
   var best_site: Int? = none, best_score = 0
   for site in 0..scorer.region.site_count {
     invariant match best_site {
-      some(best) => 0 <= best < region.site_count and not sites.has(best)
+      some(best) => 0 <= best < site
+        and not sites.has(best)
+        and best_score == region.score(sites + [best])
+        and every other in 0..site {
+          sites.has(other) or (best_score, best) <= (region.score(sites + [other]), other)
+        }
       none => every earlier in 0..site { sites.has(earlier) }
     }
 
     if sites.has(site) { continue }
     score = score_with(scorer, waits, site)
+    prove score == region.score(sites + [site]) by {
+      prove every area in 0..waits.size {
+        region.wait(sites + [site], area) == min(region.time(site, area), Int(waits[area]))
+      }
+    }
+
     if best_site is none or score < best_score { (best_site, best_score) = (site, score) }
   }
 
@@ -127,6 +167,8 @@ fn most_helpful_site(scorer: Scorer, sites: [Int], waits: [Time]) -> Int {
 // Returns the score if a van at `site` joins the vans that give these waits.
 fn score_with(scorer: Scorer, waits: [Time], site: Int) -> Int {
   proved require 0 <= site < scorer.region.site_count and waits.size == scorer.region.callouts.size
+  claim result == range_list(0, waits.size)
+    .sum(area => scorer.region.cost(area, min(scorer.region.time(site, area), Int(waits[area]))))
 
   var score = 0
   for area, time in scorer.times_from(site) { score += scorer.cost(area, min(time, waits[area])) }

@@ -4,6 +4,7 @@ must not panic
 
 import ./cover { Cover }
 import ./greedy
+import ./method
 import ./positions
 import ./refusal { Refusal }
 import ./region { Region }
@@ -51,6 +52,15 @@ export fn place_vans(
 
   claim if succeeds and request.has_room_for(old sites) {
     result.score + result.swap_count <= region.score(old sites)
+  }
+
+  claim if succeeds and result.swap_count == 0 {
+    is_permutation(sites, method.first_plan(region, request, old sites))
+  }
+
+  // The swaps only improve on the first plan, even if a current site had to be given up.
+  claim if succeeds {
+    result.score <= region.score(method.first_plan(region, request, old sites))
   }
 
   // If the current plan would do, nobody is sent anywhere unless the score really improves.

@@ -1,0 +1,59 @@
+// Says which sites the search should choose, as slowly and plainly as possible. Only claims use it.
+
+import ./region { Region }
+import ./request { Request, distinct }
+
+// The current and pinned sites, cut down or topped up one site at a time.
+pub spec fn first_plan(region: Region, request: Request, current: [Int]) -> [Int] {
+  sites = distinct(current + request.pinned)
+  if sites.size > request.van_count {
+    after_removals(region, request.pinned, sites, sites.size - request.van_count)
+  } else {
+    after_additions(region, sites, request.van_count - sites.size)
+  }
+}
+
+pub spec fn after_additions(region: Region, start: [Int], count: Int) -> [Int] {
+  if count <= 0 { return start }
+  sites = after_additions(region, start, count - 1)
+  if best_addition(region, sites) is some(site) { sites + [site] } else { sites }
+}
+
+pub spec fn best_addition(region: Region, sites: [Int]) -> Int? {
+  claim every site in 0..region.site_count {
+    if helps_most(region, sites, site) { result == site }
+  }
+
+  range_list(0, region.site_count).find_where(site => helps_most(region, sites, site))
+}
+
+// No other free site would give a lower score, and none with a lower number would give the same.
+pub spec fn helps_most(region: Region, sites: [Int], site: Int) -> Bool {
+  not sites.has(site) and every other in 0..region.site_count {
+    sites.has(other)
+      or (region.score(sites + [site]), site) <= (region.score(sites + [other]), other)
+  }
+}
+
+pub spec fn after_removals(region: Region, pinned: [Int], start: [Int], count: Int) -> [Int] {
+  if count <= 0 { return start }
+  sites = after_removals(region, pinned, start, count - 1)
+  if best_removal(region, pinned, sites) is some(van) { sites.without(van) } else { sites }
+}
+
+pub spec fn best_removal(region: Region, pinned: [Int], sites: [Int]) -> Int? {
+  claim if result is some(van) { 0 <= van < sites.size }
+  claim every van in 0..sites.size {
+    if is_missed_least(region, pinned, sites, van) { result == van }
+  }
+
+  range_list(0, sites.size).find_where(van => is_missed_least(region, pinned, sites, van))
+}
+
+// Giving up no other unpinned site would leave a lower score, and no earlier one the same.
+pub spec fn is_missed_least(region: Region, pinned: [Int], sites: [Int], van: Int) -> Bool {
+  0 <= van < sites.size and not pinned.has(sites[van]) and every other, site in sites {
+    pinned.has(site)
+      or (region.score(sites.without(van)), van) <= (region.score(sites.without(other)), other)
+  }
+}
