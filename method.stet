@@ -3,6 +3,11 @@
 import ./region { Region }
 import ./request { Request, distinct }
 
+// The sites once the search has made this many swaps, or none if it would finish in fewer.
+pub spec fn plan(region: Region, request: Request, current: [Int], swap_count: Int) -> [Int]? {
+  after_swaps(region, request.pinned, first_plan(region, request, current), swap_count)
+}
+
 // The current and pinned sites, cut down or topped up one site at a time.
 pub spec fn first_plan(region: Region, request: Request, current: [Int]) -> [Int] {
   sites = distinct(current + request.pinned)
@@ -56,4 +61,40 @@ pub spec fn is_missed_least(region: Region, pinned: [Int], sites: [Int], van: In
     pinned.has(site)
       or (region.score(sites.without(van)), van) <= (region.score(sites.without(other)), other)
   }
+}
+
+// Makes the best swap exactly `count` times. Returns none if the swaps that help run out first.
+pub spec fn after_swaps(region: Region, pinned: [Int], start: [Int], count: Int) -> [Int]? {
+  if count <= 0 { return start }
+  after_best_swap(region, pinned, try after_swaps(region, pinned, start, count - 1))
+}
+
+pub spec fn after_best_swap(region: Region, pinned: [Int], sites: [Int]) -> [Int]? {
+  claim every site in 0..region.site_count {
+    every van in 0..sites.size {
+      if is_best_swap(region, pinned, sites, van, site) { result == sites.with_item_at(van, site) }
+    }
+  }
+
+  site = try range_list(0, region.site_count)
+    .find_where(site => any van in 0..sites.size { is_best_swap(region, pinned, sites, van, site) })
+  van = try range_list(0, sites.size)
+    .find_where(van => is_best_swap(region, pinned, sites, van, site))
+  sites.with_item_at(van, site)
+}
+
+// The swap helps, and no other helps more. A tie goes to the lower site, and then the earlier van.
+pub spec fn is_best_swap(region: Region, pinned: [Int], sites: [Int], van: Int, site: Int) -> Bool {
+  0 <= van < sites.size
+    and not pinned.has(sites[van])
+    and not sites.has(site)
+    and region.score(sites.with_item_at(van, site)) < region.score(sites)
+    and every other_site in 0..region.site_count {
+      every other_van in 0..sites.size {
+        pinned.has(sites[other_van])
+          or sites.has(other_site)
+          or (region.score(sites.with_item_at(van, site)), site, van)
+            <= (region.score(sites.with_item_at(other_van, other_site)), other_site, other_van)
+      }
+    }
 }

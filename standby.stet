@@ -54,8 +54,10 @@ export fn place_vans(
     result.score + result.swap_count <= region.score(old sites)
   }
 
-  claim if succeeds and result.swap_count == 0 {
-    is_permutation(sites, method.first_plan(region, request, old sites))
+  // The sites are those of the first plan after exactly as many best swaps as are reported.
+  claim if succeeds {
+    method.plan(region, request, old sites, result.swap_count) is some(expected)
+      and is_permutation(sites, expected)
   }
 
   // The swaps only improve on the first plan, even if a current site had to be given up.

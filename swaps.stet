@@ -1,6 +1,7 @@
 // Improves a plan by swaps. A swap moves one van from a site that isn't pinned to a free one.
 
 import ./cover { Cover }
+import ./method
 import ./moves
 import ./positions { moved_count, new_count }
 import ./region { Region, more_sites_never_hurt }
@@ -33,6 +34,7 @@ pub fn improve(scorer: Scorer, request: Request, edit sites: List<Int>) -> Outco
 
   proved require request.is_valid(region) and request.is_met_by(region, sites)
   claim request.is_met_by(region, sites)
+  claim method.after_swaps(region, request.pinned, old sites, result.swap_count) == sites
   claim result.score == region.score(sites)
   claim (sites == old sites) == (result.swap_count == 0)
   claim result.swap_count >= 0 and result.score + result.swap_count <= region.score(old sites)
@@ -47,6 +49,7 @@ pub fn improve(scorer: Scorer, request: Request, edit sites: List<Int>) -> Outco
   loop {
     // The search may stop after any swap, so every plan on the way has to be one that would do.
     invariant request.is_met_by(region, sites)
+    invariant method.after_swaps(region, request.pinned, old sites, swap_count) == sites
 
     // Each swap takes at least 1 off the score, so the count can't overflow.
     invariant swap_count == 0 or region.score(sites) + swap_count <= Int.max_value()
@@ -61,6 +64,8 @@ pub fn improve(scorer: Scorer, request: Request, edit sites: List<Int>) -> Outco
       else return Outcome { score, swap_count, is_finished: true }
 
     if request.max_swaps == swap_count { return Outcome { score, swap_count, is_finished: false } }
+    prove method.after_best_swap(region, request.pinned, sites)
+      == sites.with_item_at(best.van, best.site)
     sites[best.van] = best.site
     swap_count += 1
   }
@@ -74,13 +79,16 @@ fn best_swap(scorer: Scorer, pinned: [Int], sites: [Int], covers: [Cover], score
   proved require cover.all_right(covers, region, sites) and score == region.score(sites)
   claim match result {
     some(swap) => swap.improves(region, pinned, sites)
+      and method.is_best_swap(region, pinned, sites, swap.van, swap.site)
     none => no_swap_improves(region, pinned, sites)
   }
 
   without = moves.scores_without(scorer, sites, covers)
   var best: Swap? = none
   for site in 0..scorer.region.site_count {
-    invariant if best is some(swap) { swap.improves(region, pinned, sites) }
+    invariant if best is some(swap) {
+      swap.improves(region, pinned, sites) and swap.beats_earlier(region, pinned, sites)
+    }
 
     if sites.has(site) { continue }
     for van, moved in moves.scores_if_moved(scorer, sites, covers, without, site) {
@@ -107,6 +115,13 @@ spec fn Swap.improves(self, region: Region, pinned: [Int], sites: [Int]) -> Bool
     and not sites.has(@site)
     and @score == region.score(sites.with_item_at(@van, @site))
     and @score < region.score(sites)
+}
+
+// Every swap that's tried before this one gives a higher score.
+spec fn Swap.beats_earlier(self, region: Region, pinned: [Int], sites: [Int]) -> Bool {
+  none_beats(@score + 1, region, pinned, sites, @site, @van) and every site in 0..@site {
+    sites.has(site) or none_beats(@score + 1, region, pinned, sites, site, sites.size)
+  }
 }
 
 // None of the first few vans that may move would beat this score by moving to `site`.
