@@ -27,6 +27,7 @@ pub fn Cover.blank() -> Cover {
 }
 
 // The cover names the area's nearest van and the nearest of the others, with their true times.
+// Of two that are equally near, the earlier in the list counts as nearer.
 pub spec fn Cover.is_right(self, region: Region, sites: [Int], area: Int) -> Bool {
   are_nearest_two(@first, @backup, region, sites, area)
     and @strength == match sites.count(site => region.time(site, area) <= region.target) {
@@ -49,12 +50,14 @@ spec fn are_nearest_two(
   area: Int,
 ) -> Bool {
   first.is_among(region, sites, area)
-    and (every site in sites { first.time <= region.time(site, area) })
+    and (every van, site in sites { first.ranks_ahead_of(van, region.time(site, area)) })
     and match backup {
       none => sites.size == 1
       some(second) => second.is_among(region, sites, area)
         and second.van != first.van
-        and every van, site in sites { van == first.van or second.time <= region.time(site, area) }
+        and every van, site in sites {
+          van == first.van or second.ranks_ahead_of(van, region.time(site, area))
+        }
     }
 }
 
@@ -62,7 +65,12 @@ spec fn Responder.is_among(self, region: Region, sites: [Int], area: Int) -> Boo
   0 <= @van < sites.size and @time == region.time(sites[@van], area)
 }
 
-// Fills in each area's cover, and returns the sites' score. A tie goes to the earlier van.
+// This is also true of the van itself.
+spec fn Responder.ranks_ahead_of(self, van: Int, time: Int) -> Bool {
+  @time < time or (@time == time and @van <= van)
+}
+
+// Fills in each area's cover, and returns the sites' score.
 pub fn assign(scorer: Scorer, sites: [Int], edit covers: [Cover]) -> Int {
   spec region = scorer.region
 

@@ -21,6 +21,14 @@ test "a lone van has no backup, and two at one site back each other up" {
   expect covers == [Cover { first, backup: Responder { van: 1, time: 10 }, strength: :backed_up }]
 }
 
+test "of vans that are equally near, the earlier is first and the next is the backup" {
+  sample = road([0, 10, 20], areas: [5], callouts: [1])
+  var covers = sample.blank_covers()
+  _ = assess(sample.region(), [2, 1, 0, 1], edit covers)
+  expect covers[0].first == Responder { van: 1, time: 5 }
+  expect covers[0].backup == Responder { van: 2, time: 5 }
+}
+
 test "an assessment that makes no sense is refused" {
   sample = road([0, 10], areas: [4, 15], callouts: [1, 2])
   var covers = sample.blank_covers()
