@@ -1,3 +1,6 @@
+import ./region { Region }
+import ./request { Request, distinct }
+
 // Why a request wasn't answered.
 pub type Refusal =
   // The region has no sites, or no areas.
@@ -18,3 +21,27 @@ pub type Refusal =
   | more_pins_than_vans
   // A limit on swaps can be 0, but no less.
   | negative_max_swaps
+
+// The reason names something that's really wrong with the region, the current sites or the covers.
+pub spec fn Refusal.is_true_of_plan(self, region: Region, sites: [Int], cover_count: Int) -> Bool {
+  match self {
+    :empty_region => region.site_count <= 0 or region.callouts.is_empty()
+    :wrong_matrix_size => region.times.size != region.site_count * region.callouts.size
+    :score_too_large => region.ceiling(region.callouts.size) > Int.max_value()
+    :wrong_cover_size => cover_count != region.callouts.size
+    :unknown_site(site) => sites.has(site) and not region.has_sites([site])
+    else => false
+  }
+}
+
+// The reason names something that's really wrong with the request.
+pub spec fn Refusal.is_true_of_request(self, region: Region, request: Request) -> Bool {
+  match self {
+    :no_vans => request.van_count <= 0
+    :unknown_site(site) => request.pinned.has(site) and not region.has_sites([site])
+    :more_vans_than_sites => request.van_count > region.site_count
+    :more_pins_than_vans => distinct(request.pinned).size > request.van_count
+    :negative_max_swaps => request.max_swaps is some(limit) and limit < 0
+    else => false
+  }
+}

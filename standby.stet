@@ -27,6 +27,10 @@ export fn place_vans(
       and region.has_sites(old sites)
       and covers.size == region.callouts.size)
   claim if fails { sites == old sites and covers == old covers }
+  claim if fails reason {
+    reason.is_true_of_plan(region, sites, covers.size) or reason.is_true_of_request(region, request)
+  }
+
   claim if succeeds { request.is_met_by(region, sites) }
   claim if succeeds { positions.are_kept(old sites, sites) }
   claim if succeeds { cover.all_right(covers, region, sites) }
@@ -90,12 +94,17 @@ export fn place_vans(
 // Returns the score of vans that wait at these sites, and fills in each area's cover. Several vans
 // may share a site.
 export fn assess(region: Region, sites: [Int], edit covers: [Cover]) -> Int fails Refusal {
+  claim terminates
   claim succeeds
     == (region.is_valid()
       and covers.size == region.callouts.size
       and sites.size > 0
       and region.has_sites(sites))
   claim if fails { covers == old covers }
+  claim if fails reason {
+    reason.is_true_of_plan(region, sites, covers.size) or (reason is :no_vans and sites.is_empty())
+  }
+
   claim if succeeds {
     result == region.score(sites) and cover.all_right(covers, region, sites)
   }

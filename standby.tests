@@ -137,6 +137,14 @@ test "a request that can't be met is refused, and changes nothing" {
   expect placed(sample, request, [0, -1]) fails :unknown_site(-1)
 }
 
+test "a placement needs a place for each area's cover" {
+  sample = road([0, 10], areas: [4, 15], callouts: [1, 2])
+  request = Request { van_count: 1, pinned: [] }
+  var sites: List<Int> = [0], covers = List.filled(each(0, 1, 3), Cover.blank())
+  expect place_vans(sample.region(), request, edit sites, edit covers) fails :wrong_cover_size
+  expect sites == [0]
+}
+
 test "a new pin gets a van even if that makes the score worse" {
   sample = road([0, 50], areas: [0], callouts: [1])
   expect placed(sample, Request { van_count: 1, pinned: [1, 1] }, [0]) == [1]
