@@ -22,15 +22,22 @@ pub type Refusal =
   // A limit on swaps can be 0, but no less.
   | negative_max_swaps
 
-// The reason names something that's really wrong with the region, the current sites or the covers.
-pub spec fn Refusal.is_true_of_plan(self, region: Region, sites: [Int], cover_count: Int) -> Bool {
+// The reason names something that's really wrong with the region.
+pub spec fn Refusal.is_true_of_region(self, region: Region) -> Bool {
   match self {
     :empty_region => region.site_count <= 0 or region.callouts.is_empty()
     :wrong_matrix_size => region.times.size != region.site_count * region.callouts.size
     :score_too_large => region.ceiling(region.callouts.size) > Int.max_value()
+    else => false
+  }
+}
+
+// The same, or with the current sites or the room for the covers.
+pub spec fn Refusal.is_true_of_plan(self, region: Region, sites: [Int], cover_count: Int) -> Bool {
+  match self {
     :wrong_cover_size => cover_count != region.callouts.size
     :unknown_site(site) => sites.has(site) and not region.has_sites([site])
-    else => false
+    else => @is_true_of_region(region)
   }
 }
 

@@ -9,6 +9,7 @@ pub type Scorer { pub readonly region: Region, pub readonly slowest: Time }
 
 pub fn Scorer.new(region: Region) -> Scorer fails Refusal {
   claim succeeds == region.is_valid()
+  claim if fails reason { reason.is_true_of_region(region) }
   claim if succeeds { identical(result.region, region) }
 
   if region.site_count <= 0 or region.callouts.is_empty() { fail :empty_region }

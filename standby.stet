@@ -118,6 +118,7 @@ export fn assess(region: Region, sites: [Int], edit covers: [Cover]) -> Int fail
 
 fn check_request(region: Region, request: Request) fails Refusal {
   claim succeeds == request.is_valid(region)
+  claim if fails reason { reason.is_true_of_request(region, request) }
 
   if request.van_count <= 0 { fail :no_vans }
   if request.van_count > region.site_count { fail :more_vans_than_sites }
@@ -128,6 +129,9 @@ fn check_request(region: Region, request: Request) fails Refusal {
 
 fn check_sites(region: Region, sites: [Int]) fails Refusal {
   claim succeeds == region.has_sites(sites)
+  claim if fails reason {
+    reason is :unknown_site(site) and sites.has(site) and not region.has_sites([site])
+  }
 
   for site in sites {
     if not 0 <= site < region.site_count { fail :unknown_site(site) }
