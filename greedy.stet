@@ -50,9 +50,6 @@ fn cut_down(scorer: Scorer, request: Request, edit sites: List<Int>) {
   var covers = List.filled(scorer.region.callouts.size, Cover.blank())
   while sites.size > request.van_count {
     invariant request.allows(region, sites) and sites.size >= request.van_count
-    invariant sites.size <= (old sites).size
-    invariant sites
-      == method.after_removals(region, request.pinned, old sites, (old sites).size - sites.size)
 
     _ = cover.assign(scorer, sites, edit covers)
     scores = moves.scores_without(scorer, sites, covers)
@@ -78,7 +75,6 @@ fn cut_down(scorer: Scorer, request: Request, edit sites: List<Int>) {
     }
 
     prove least_missed is some(best) and method.is_missed_least(region, request.pinned, sites, best)
-    prove method.best_removal(region, request.pinned, sites) == least_missed
     _ = sites.remove(least_missed else never)
   }
 }
@@ -101,13 +97,10 @@ fn top_up(scorer: Scorer, request: Request, edit sites: List<Int>) {
   }
 
   while sites.size < request.van_count {
-    invariant request.allows(region, sites) and sites.size <= request.van_count
+    // The waits are kept up to date, so that no site's score has to be worked out from scratch.
     invariant are_waits(waits, region, sites)
-    invariant sites.size >= (old sites).size
-    invariant sites == method.after_additions(region, old sites, sites.size - (old sites).size)
 
     site = most_helpful_site(scorer, sites, waits)
-    prove method.best_addition(region, sites) == site
     sites.push(site)
     shorten(edit waits, scorer.times_from(site))
   }

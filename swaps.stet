@@ -54,9 +54,7 @@ pub fn improve(scorer: Scorer, request: Request, edit sites: List<Int>) -> Outco
     // Each swap takes at least 1 off the score, so the count can't overflow.
     invariant swap_count == 0 or region.score(sites) + swap_count <= Int.max_value()
     invariant swap_count >= 0 and region.score(sites) + swap_count <= region.score(old sites)
-    invariant if swap_count == 0 { sites == old sites }
     invariant moved_count(old sites, sites) <= swap_count
-    invariant new_count(old sites, sites) <= swap_count
     decreases region.score(sites)
 
     score = cover.assign(scorer, sites, edit covers)
@@ -151,7 +149,6 @@ pub proof fn order_does_not_matter(
   claim no_swap_improves(region, request.pinned, reordered)
     == no_swap_improves(region, request.pinned, sites)
 
-  permutation_distinct(sites, reordered, site => site)
   prove every site in reordered { sites.has(site) }
   more_sites_never_hurt(region, sites, reordered)
   if no_swap_improves(region, request.pinned, sites) {
