@@ -24,6 +24,7 @@ pub spec fn new_count(known: [Int], sites: [Int]) -> Int {
 pub fn keep(current: [Int], edit sites: [Int]) {
   claim is_permutation(sites, old sites)
   claim are_kept(current, sites)
+  claim if old sites == current and current.all_distinct(site => site) { sites == current }
   claim if current.all_distinct(site => site) {
     moved_count(current, sites) <= moved_count(current, old sites)
   }

@@ -39,7 +39,10 @@ pub fn improve(scorer: Scorer, request: Request, edit sites: List<Int>) -> Outco
   claim (sites == old sites) == (result.swap_count == 0)
   claim result.swap_count >= 0 and result.score + result.swap_count <= region.score(old sites)
   claim moved_count(old sites, sites) <= result.swap_count
-  claim new_count(old sites, sites) <= result.swap_count
+  claim every known: [Int] {
+    new_count(known, sites) <= new_count(known, old sites) + result.swap_count
+  }
+
   claim result.is_finished == no_swap_improves(region, request.pinned, sites)
   claim result.is_finished or request.max_swaps == result.swap_count
   claim if request.max_swaps is some(limit) { result.swap_count <= limit }
@@ -150,6 +153,7 @@ pub proof fn order_does_not_matter(
     == no_swap_improves(region, request.pinned, sites)
 
   prove every site in reordered { sites.has(site) }
+
   more_sites_never_hurt(region, sites, reordered)
   if no_swap_improves(region, request.pinned, sites) {
     stays_finished(region, request.pinned, sites, reordered)
