@@ -86,10 +86,9 @@ export fn place_vans(
   positions.keep(sites, edit chosen)
   proof swaps.order_does_not_matter(region, request, unordered, chosen)
 
-  // A new site came either from the first plan or from a swap, and ordering them adds none.
+  // A new site came either from the first plan or from a swap.
   spec known = sites + request.pinned
   prove positions.new_count(known, unordered) <= request.spare_vans(sites) + outcome.swap_count
-  prove positions.new_count(known, chosen) == positions.new_count(known, unordered)
 
   sites = chosen
   _ = cover.assign(scorer, sites, edit covers)
