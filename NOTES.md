@@ -2,6 +2,7 @@
 
 ## Open questions
 - **May the score get worse when the request rules out the current sites?** With fewer vans, or a new pin and no spare van, the spec's "never gets worse" can clash with its "exactly the requested number, including every pinned one". The number and the pins win. The sites that are missed least are given up, and the swaps never make it worse from there.
+- **Should `MaxSwaps` also limit the moves that the request forces?** It does not. A new pin, a change in the number of vans, or two vans at one site can move a van even with a limit of 0, and that isn't counted as a swap.
 - **What is the extra cost of a long wait?** The spec gives no formula. The caller gives a target time and a penalty, and each unit of time past the target costs that much extra.
 - **Should weak backup cover count in the score?** The spec only asks to show it, so it does not.
 - **Are whole numbers enough?** Times and callouts are 32-bit whole numbers in units of the caller's choice, so that scores compare exactly. A fractional forecast has to be scaled, say to callouts a year.
@@ -14,10 +15,12 @@
 5. The score that I'm told is the true score of the sites that I'm given.
 6. A request that makes sense is always answered. Any other is refused, and leaves my plan as it was.
 7. If my current plan meets my request, no van moves unless the score improves.
+8. The count of swaps that I'm told is the number that were made, and never more than my limit. If my current plan meets my request, no more vans move than that.
 
 ## Other rules
 - Of two vans that are equally near an area, the earlier in the list is first.
-- Of two equally good sites to add or swap to, the lower number wins. Of two that are equally good to give up, the earlier in the list goes.
+- Of two equally good sites to add or swap to, the lower number wins. Of two that are equally good to give up or swap from, the earlier in the list goes. During the search that list has the current sites, then the new pins, then the sites that were added, and a swap replaces a site where it stands.
+- If a request is wrong in several ways, the refusal names one of them.
 - A wait of exactly the target is on time.
 - Pinning a site twice is the same as pinning it once.
 - A region with no areas is refused, since that most likely means that its data didn't load. One whose callouts are all 0 is accepted.

@@ -76,16 +76,23 @@ Placing a dozen vans from scratch takes about 20 ms on one core for 300 sites an
 These hold for every input to the Stet library. The claims are in [standby.stet](standby.stet).
 
 - You get exactly the requested number of sites, all different, including every pinned one.
-- Each area's first van is its nearest, its backup is the nearest of the others, and their times and the cover's strength are right.
+- Each area's first van is its nearest, its backup is the nearest of the others, and their times and the cover's strength are right. A tie goes to the earlier van.
 - The reported score is the formula above, for the sites that you get.
-- If there are vans enough for the current sites and the pins together, the score never gets worse. Otherwise it can, since a site has to be given up.
+- If there are vans enough for the current sites and the pins together, the score never gets worse. Otherwise it can, since a site has to be given up, but the swaps never make it worse from there.
 - If the current plan already meets the request, it either comes back unchanged or scores strictly better.
 - The search says that it's finished exactly when no single swap would improve the score. It only stops short when the count of swaps that it reports has reached `MaxSwaps`.
+- The sites are exactly those of the search described above: the best site to add or give up at each step, and then the best swap, as many times as it reports. Ties go as [NOTES.md](NOTES.md) says.
+- The count of swaps is never more than `MaxSwaps`, and each one lowers the score.
+- If the current plan already meets the request, no more vans move than the count of swaps. From any start, each site that's neither current nor pinned is due to a swap, or to a van that had no site of its own.
 - A van whose site is still chosen stays there, as described above.
-- Every valid request is answered. Any other is refused, and changes nothing.
-- The search always ends, and nothing overflows or panics. Running out of memory isn't covered.
+- Every valid request is answered. Any other is refused, for a reason that's true of it, and changes nothing.
+- Every call ends, and nothing overflows or panics. Running out of memory isn't covered.
 
-**Only tested,** against a slow, plain version: that each greedy step and each swap is the best one available, the count of swaps, and how ties are broken. The Go wrapper is only tested too, including at full size and from several goroutines.
+**Where the proofs stop.** They take the score's formula from region.stet and the search's steps from [method.stet](method.stet). Worked examples and a separate plain version test that those say what this page does. The proofs don't say which of the vans that move takes which new site, or which reason is given if several are true. They end at the library's C interface.
+
+**The Go wrapper is only tested.** All that `Place` and `Assess` hand back is compared with a plain version in Go, on thousands of small random regions and at full size. Other tests try each refusal, numbers too wide for a narrower type, calls from several goroutines, and that the caller's slices are left alone.
+
+**Not checked by any test:** speed, that each call frees its memory, and the error that Go gets if the library runs out of memory. The first two were measured by hand.
 
 ## Where things are
 
@@ -95,6 +102,7 @@ These hold for every input to the Stet library. The claims are in [standby.stet]
 | region.stet, request.stet, refusal.stet | The inputs, the definition of the score, and the reasons to refuse |
 | scorer.stet, cover.stet | Costs that can't overflow, and each area's nearest two vans |
 | greedy.stet, swaps.stet, moves.stet | The first plan, the search, and quick scores for their moves |
-| positions.stet | Which van gets which site |
-| plain.tests | The plain version that the tests compare with |
-| hosts/go/ | The Go package, its tests and the demo, which test/hosts.sh builds and runs |
+| method.stet | The same search, said plainly for the claims |
+| positions.stet | Which van gets which site, and how many have moved |
+| plain.tests | The plain version that the Stet tests compare with |
+| hosts/go/ | The Go package, its tests with their own plain version, and the demo, which test/hosts.sh builds and runs |

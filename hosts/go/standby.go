@@ -24,7 +24,8 @@ type Request struct {
 	VanCount int
 	// Pinned sites must have a van.
 	Pinned []int
-	// If MaxSwaps isn't nil, the search stops after that many swaps.
+	// If MaxSwaps isn't nil, the search stops after that many swaps, which may be 0. Moves that
+	// VanCount or Pinned force aren't swaps, and nor is parting vans that share a site.
 	MaxSwaps *int
 }
 
