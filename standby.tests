@@ -161,3 +161,21 @@ test "an island gets a van if the largest time stands for no road" {
   sample = Sample { site_count: 3, times, callouts: [900, 800, 1], target: 30, penalty: 9 }
   expect placed(sample, Request { van_count: 2, pinned: [] }, [0, 1]) == [0, 2]
 }
+
+// Three towns are far apart. Sites 0 to 2 are on their edges, and sites 3 to 5 are in their
+// centers.
+fn far_towns() -> Sample {
+  road([0, 50, 100, 2, 52, 102], areas: [2, 52, 102], callouts: [1, 2, 3])
+}
+
+test "a new pin in one town doesn't send the other towns' vans away" {
+  expect placed(far_towns(), Request { van_count: 3, pinned: [3] }, [0, 1, 2]) == [3, 4, 5]
+}
+
+test "it's the van that shared a site that goes to the town with none" {
+  expect placed(far_towns(), Request { van_count: 3, pinned: [] }, [0, 0, 2]) == [3, 4, 5]
+}
+
+test "in a smaller fleet, only the van whose site is given up changes town" {
+  expect placed(far_towns(), Request { van_count: 2, pinned: [] }, [0, 1, 2]) == [5, 4]
+}
