@@ -58,10 +58,17 @@ export fn place_vans(
     result.score + result.swap_count <= region.score(old sites)
   }
 
-  // The sites are those of the first plan after exactly as many best swaps as are reported.
+  // Each van starts the search at its own site, unless it has lost that.
+  claim if succeeds {
+    positions.are_kept(old sites, method.first_plan(region, request, old sites))
+  }
+
+  // The sites are those of the first plan after exactly as many best swaps as are reported, and
+  // each van goes where its own swaps took it.
   claim if succeeds {
     method.plan(region, request, old sites, result.swap_count) is some(expected)
       and is_permutation(sites, expected)
+      and positions.only_trade_to_stay(old sites, expected, sites)
   }
 
   // The swaps only improve on the first plan, even if a current site had to be given up.

@@ -179,3 +179,21 @@ test "it's the van that shared a site that goes to the town with none" {
 test "in a smaller fleet, only the van whose site is given up changes town" {
   expect placed(far_towns(), Request { van_count: 2, pinned: [] }, [0, 1, 2]) == [5, 4]
 }
+
+test "allowing one more swap changes where just one van goes, from any start" (seed: u32) {
+  var rng = random.new(seed)
+  sample = random_sample(edit rng)
+  van_count = 1 + rng.below(sample.site_count.ceil_div(2))
+  pinned = sample.random_sites(rng.below(van_count.ceil_div(2) + 1), edit rng)
+  current = sample.random_sites(van_count + each(-1, 0, 1), edit rng)
+
+  var before = placed(sample, Request { van_count, pinned, max_swaps: 0 }, current)
+  for max_swaps in 1..=van_count {
+    after = placed(sample, Request { van_count, pinned, max_swaps }, current)
+
+    // A swap to a site that a van had left lets that van stay after all, so it changes two.
+    if current.any(site => after.has(site) and not before.has(site)) { return }
+    expect List.filled_by(van_count, van => van).count(van => after[van] != before[van]) <= 1
+    before = after
+  }
+}
