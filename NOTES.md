@@ -16,10 +16,12 @@
 6. A request that makes sense is always answered. Any other is refused, and leaves my plan as it was.
 7. If my current plan meets my request, no van moves unless the score improves.
 8. The count of swaps that I'm told is the number that were made, and never more than my limit. If my current plan meets my request, no more vans move than that.
+9. Each van starts the search at its own site, unless it has lost that, and goes where its own swaps take it. Vans only trade their new sites so that one of them can stay where it is.
 
 ## Other rules
 - Of two vans that are equally near an area, the earlier in the list is first.
-- Of two equally good sites to add or swap to, the lower number wins. Of two that are equally good to give up or swap from, the earlier in the list goes. During the search that list has the current sites, then the new pins, then the sites that were added, and a swap replaces a site where it stands.
+- Of two equally good sites to add or swap to, the lower number wins. Of two that are equally good to give up or swap from, the earlier van's goes.
+- Before the swaps, the vans are dealt the current sites that are left, then the new pins, then the sites that were added. Each van in turn then trades for its current site, if that's among them and no earlier van shares it. They trade again after the swaps.
 - If a request is wrong in several ways, the refusal names one of them.
 - A wait of exactly the target is on time.
 - Pinning a site twice is the same as pinning it once.

@@ -65,7 +65,7 @@ Times and callouts are whole numbers, in any units. Where there's no road, give 
 
 **The search** starts from the current and pinned sites. While there are too few, it adds the site that helps most, and while there are too many, it gives up the unpinned one that's missed least. Then it makes the best swap of an unpinned site for a free one, until none helps or it has made `MaxSwaps` of them. The result needn't be the best possible plan, since moving two vans at once might still help.
 
-**A van** is a position in `Sites`. One whose site is still chosen stays there, or if several shared it, the first does. A smaller fleet loses its last positions.
+**A van** is a position in `Sites`. One whose site is still chosen stays there, or if several shared it, the first does. One whose site is swapped for another goes to that one. New pins and added sites go to the vans that have no site of their own. A smaller fleet loses its last positions.
 
 **Cover** is `BackedUp` if two vans can reach the area within the target, `Single` if only one can, and `Late` if none can.
 
@@ -84,11 +84,11 @@ These hold for every input to the Stet library. The claims are in [standby.stet]
 - The sites are exactly those of the search described above: the best site to add or give up at each step, and then the best swap, as many times as it reports. Ties go as [NOTES.md](NOTES.md) says.
 - The count of swaps is never more than `MaxSwaps`, and each one lowers the score.
 - If the current plan already meets the request, no more vans move than the count of swaps. From any start, each site that's neither current nor pinned is due to a swap, or to a van that had no site of its own.
-- A van whose site is still chosen stays there, as described above.
+- A van whose site is still chosen stays there, as described above. Any other goes where its own swaps take it, unless it trades with a van that can then stay.
 - Every valid request is answered. Any other is refused, for a reason that's true of it, and changes nothing.
 - Every call ends, and nothing overflows or panics. Running out of memory isn't covered.
 
-**Where the proofs stop.** They take the score's formula from region.stet and the search's steps from [method.stet](method.stet). Worked examples and a separate plain version test that those say what this page does. The proofs don't say which of the vans that move takes which new site, or which reason is given if several are true. They end at the library's C interface.
+**Where the proofs stop.** They take the score's formula from region.stet and the search's steps from [method.stet](method.stet). Worked examples and a separate plain version test that those say what this page does. The proofs don't say which reason is given if several are true. They end at the library's C interface.
 
 **The Go wrapper is only tested.** All that `Place` and `Assess` hand back is compared with a plain version in Go, on thousands of small random regions and at full size. Other tests try each refusal, numbers too wide for a narrower type, calls from several goroutines, and that the caller's slices are left alone.
 

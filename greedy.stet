@@ -13,7 +13,7 @@ pub fn starting_sites(scorer: Scorer, request: Request, current: [Int]) -> List<
   spec region = scorer.region
 
   proved require request.is_valid(region) and region.has_sites(current)
-  claim result == method.first_plan(region, request, current)
+  claim result == method.first_sites(region, request, current)
   claim request.is_met_by(region, result)
   claim if request.is_met_by(region, current) { result == current }
   claim new_count(current + request.pinned, result) <= request.spare_vans(current)

@@ -8,8 +8,27 @@ pub spec fn plan(region: Region, request: Request, current: [Int], swap_count: I
   after_swaps(region, request.pinned, first_plan(region, request, current), swap_count)
 }
 
-// The current and pinned sites, cut down or topped up one site at a time.
+// The first sites, with each van at its own if that's among them.
 pub spec fn first_plan(region: Region, request: Request, current: [Int]) -> [Int] {
+  sites = first_sites(region, request, current)
+  after_trades(current, sites, min(current.size, sites.size))
+}
+
+// Each of the first few vans in turn trades for its current site, unless an earlier van shares it.
+pub spec fn after_trades(current: [Int], start: [Int], count: Int) -> [Int] {
+  require count <= min(current.size, start.size)
+  claim result.size == start.size
+
+  if count <= 0 { return start }
+  van = count - 1
+  sites = after_trades(current, start, van)
+  if current[..van].has(current[van]) { return sites }
+  other = sites.find(current[van]) else return sites
+  sites.with_item_at(van, sites[other]).with_item_at(other, sites[van])
+}
+
+// The current and pinned sites, cut down or topped up one site at a time.
+pub spec fn first_sites(region: Region, request: Request, current: [Int]) -> [Int] {
   sites = distinct(current + request.pinned)
   if sites.size > request.van_count {
     after_removals(region, request.pinned, sites, sites.size - request.van_count)

@@ -112,6 +112,15 @@ pub fn Sample.greedy(self, van_count: Int, pinned: [Int], current: [Int]) -> Lis
   sites
 }
 
+// Each van in turn trades for its current site, if that's chosen and no earlier van shares it.
+pub fn in_van_order(current: [Int], take sites: List<Int>) -> List<Int> {
+  for van, site in current.first_items(sites.size) {
+    if current.find(site) == van and sites.find(site) is some(other) { sites.swap(van, other) }
+  }
+
+  sites
+}
+
 // Scores every swap from scratch, and returns the best plan if it beats this one.
 pub fn Sample.after_best_swap(self, pinned: [Int], sites: [Int]) -> List<Int>? {
   var plans = List<List<Int>>()

@@ -1,5 +1,7 @@
 // Orders the chosen sites so that no van is sent off from a site that another then drives to.
 
+import ./method
+
 // Each van whose current site is still chosen has it. If vans share one, the first of them does.
 pub spec fn are_kept(current: [Int], sites: [Int]) -> Bool {
   every van in 0..min(current.size, sites.size) { is_kept(current, sites, van) }
@@ -33,6 +35,7 @@ pub spec fn new_count(known: [Int], sites: [Int]) -> Int {
 
 pub fn keep(current: [Int], edit sites: [Int]) {
   claim is_permutation(sites, old sites)
+  claim sites == method.after_trades(current, old sites, min(current.size, sites.size))
   claim are_kept(current, sites)
   claim only_trade_to_stay(current, old sites, sites)
   claim if old sites == current and current.all_distinct(site => site) { sites == current }

@@ -87,8 +87,14 @@ export fn place_vans(
   check_sites(region, sites)
 
   var chosen = greedy.starting_sites(scorer, request, sites)
+
+  // A swap moves the van at that position, so the sites have to be in the vans' order first.
+  spec first_sites = chosen
+  positions.keep(sites, edit chosen)
+  proof swaps.order_does_not_matter(region, request, first_sites, chosen)
   outcome = swaps.improve(scorer, request, edit chosen)
 
+  // A swap may have gone to a site that another van had left, and then that van can stay.
   spec unordered = chosen
   positions.keep(sites, edit chosen)
   proof swaps.order_does_not_matter(region, request, unordered, chosen)

@@ -1,6 +1,6 @@
 import random
 import ./cover { Responder }
-import ./plain { Sample, random_sample, road }
+import ./plain { Sample, in_van_order, random_sample, road }
 
 test "an assessment gives each area's two nearest vans, and shows where cover is weak" {
   sample = road([0, 10, 50], areas: [4, 15, 30], callouts: [1, 2, 3], penalty: 2)
@@ -75,11 +75,10 @@ test "a placement keeps every rule, from any start" (seed: u32) {
   }
 }
 
-// Returns the sites in order of number, since which van takes a new site is left open.
 fn placement(sample: Sample, request: Request, current: [Int]) -> (List<Int>, Outcome) {
   var sites = copy current, covers = sample.blank_covers()
   outcome = place_vans(sample.region(), request, edit sites, edit covers)
-  (sites.sorted(), outcome)
+  (sites, outcome)
 }
 
 test "a whole placement matches the plain version" (seed: u32) {
@@ -91,12 +90,12 @@ test "a whole placement matches the plain version" (seed: u32) {
   pinned = sample.random_sites(rng.below(van_count.ceil_div(2) + 1), edit rng)
   current = sample.random_sites(each(0, van_count - 1, van_count, van_count + 2), edit rng)
 
-  start = sample.greedy(van_count, pinned, current)
+  start = in_van_order(current, sample.greedy(van_count, pinned, current))
   limits: List<Int?> = [none, 0, 1, 2]
   for max_swaps in limits {
     (sites, outcome) = sample.search(pinned, start, max_swaps)
     expect placement(sample, Request { van_count, pinned, max_swaps }, current)
-      == (sites.sorted(), outcome)
+      == (in_van_order(current, sites), outcome)
   }
 }
 

@@ -83,8 +83,18 @@ func plainStart(region Region, request Request, current []int) (sites []int) {
 	return sites
 }
 
+// inVanOrder has each van in turn trade for its current site, unless an earlier van shares that.
+func inVanOrder(current, sites []int) []int {
+	for van, site := range current[:min(len(current), len(sites))] {
+		if other := slices.Index(sites, site); other >= 0 && slices.Index(current, site) == van {
+			sites[van], sites[other] = site, sites[van]
+		}
+	}
+	return sites
+}
+
 func plainPlace(region Region, request Request, current []int) ([]int, Outcome) {
-	sites := plainStart(region, request, current)
+	sites := inVanOrder(current, plainStart(region, request, current))
 	for swapCount := 0; ; swapCount++ {
 		// Staying put comes first, so it wins a tie.
 		choices := [][]int{sites}
@@ -98,7 +108,7 @@ func plainPlace(region Region, request Request, current []int) ([]int, Outcome) 
 		best := bestOf(region, choices)
 		finished := slices.Equal(best, sites)
 		if finished || request.MaxSwaps != nil && *request.MaxSwaps == swapCount {
-			return sites, Outcome{SwapCount: swapCount, Finished: finished}
+			return inVanOrder(current, sites), Outcome{SwapCount: swapCount, Finished: finished}
 		}
 		sites = best
 	}
@@ -169,10 +179,9 @@ func expectPlainPlacement(t *testing.T, region Region, request Request, current 
 		return
 	}
 	expectEqual(t, outcome, wantOutcome)
-	expectEqual(t, plan, plainPlan(region, plan.Sites))
+	expectEqual(t, plan, plainPlan(region, wantSites))
 
-	// Which van takes a new site is left open, but one whose site is still chosen stays there.
-	expectEqual(t, sorted(plan.Sites), sorted(wantSites))
+	// A van whose site is still chosen stays there.
 	for van, site := range plan.Sites {
 		if first := slices.Index(current, site); 0 <= first && first < request.VanCount {
 			expectEqual(t, van, first)
