@@ -6,3 +6,14 @@ stet build standby.stet --lib c -o hosts/go/lib
 cd hosts/go
 go vet ./...
 go test -count=1 ./...
+
+# A service that vendors the package has to get all that it's built from.
+package=$PWD
+service=$(mktemp -d)
+trap 'rm -rf "$service"' EXIT
+cp demo/*.go "$service"
+cd "$service"
+go mod init service
+go mod edit -require standby@v0.0.0 -replace "standby=$package"
+go mod vendor
+go test -mod=vendor .
