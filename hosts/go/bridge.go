@@ -8,16 +8,17 @@ package standby
 import "C"
 
 import (
-	_ "embed"
+	"embed"
 	"fmt"
 	"runtime"
 	"unsafe"
 )
 
-// Go's build cache ignores an archive in LDFLAGS, so embed it to have a new build noticed.
+// Go only counts files in a subfolder as part of the package if they're embedded. Without this,
+// its cache would miss a new build of the library, and `go mod vendor` would leave that behind.
 //
-//go:embed lib/libstandby.a
-var _ string
+//go:embed lib
+var _ embed.FS
 
 func placeVans(region Region, request Request, current []int) (Plan, Outcome, error) {
 	call := beginCall()
