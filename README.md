@@ -90,9 +90,9 @@ These hold for every input to the Stet library. The claims are in [standby.stet]
 
 **Where the proofs stop.** They take the score's formula from region.stet and the search's steps from [method.stet](method.stet). Worked examples and a separate plain version test that those say what this page does. The proofs don't say which reason is given if several are true. They end at the library's C interface.
 
-**The Go wrapper is only tested.** All that `Place` and `Assess` hand back is compared with a plain version in Go, on thousands of small random regions and at full size. Other tests try each refusal, numbers too wide for a narrower type, calls from several goroutines, and that the caller's slices are left alone.
+**The Go wrapper is only tested.** All that `Place` and `Assess` hand back is compared with a plain version in Go, on thousands of small random regions and at full size. Other tests try each refusal, numbers too wide for a narrower type, calls from several goroutines, and that the caller's slices are left alone. On Linux, one checks that a call frees its memory, and that if the library runs out, you get an error and your plan is unchanged.
 
-**Not checked by any test:** speed, that each call frees its memory, and the error that Go gets if the library runs out of memory. The first two were measured by hand.
+**Speed** is only measured by hand.
 
 ## Where things are
 

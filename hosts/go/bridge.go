@@ -9,6 +9,7 @@ import "C"
 
 import (
 	"embed"
+	"errors"
 	"fmt"
 	"runtime"
 	"unsafe"
@@ -21,7 +22,10 @@ import (
 var _ embed.FS
 
 func placeVans(region Region, request Request, current []int) (Plan, Outcome, error) {
-	call := beginCall()
+	call, err := beginCall()
+	if err != nil {
+		return Plan{}, Outcome{}, err
+	}
 	defer call.end()
 
 	// With no capacity, the library takes its own copy of the list, on the call's heap.
@@ -45,7 +49,10 @@ func placeVans(region Region, request Request, current []int) (Plan, Outcome, er
 }
 
 func assess(region Region, sites []int) (Plan, error) {
-	call := beginCall()
+	call, err := beginCall()
+	if err != nil {
+		return Plan{}, err
+	}
 	defer call.end()
 
 	covers := make([]C.standby_Cover, len(region.Callouts))
@@ -69,13 +76,16 @@ type libraryCall struct {
 	pinner runtime.Pinner
 }
 
-func beginCall() *libraryCall {
-	// The reason that a call stopped is kept for each thread, so stay on this one.
-	runtime.LockOSThread()
-
+func beginCall() (*libraryCall, error) {
 	// The library keeps pointers to its heap, so that can't be in Go's memory.
 	heap := (*C.standby_Heap)(C.calloc(1, C.sizeof_standby_Heap))
-	return &libraryCall{heap: heap}
+	if heap == nil {
+		return nil, errors.New("standby: out of memory")
+	}
+
+	// The reason that a call stopped is kept for each thread, so stay on this one.
+	runtime.LockOSThread()
+	return &libraryCall{heap: heap}, nil
 }
 
 func (call *libraryCall) end() {

@@ -42,7 +42,9 @@ func expectCleanFailures(t *testing.T, call func(*standby.Plan) error) {
 			t.Errorf("with %d allocations, the plan is wrong, and the error is %v", count, err)
 		}
 		if err == nil {
-			t.Logf("the call needs %d allocations", count)
+			if count == 0 {
+				t.Error("no allocation was refused, so nothing was tested")
+			}
 			return
 		}
 	}
