@@ -99,8 +99,9 @@ export fn place_vans(
   positions.keep(sites, edit chosen)
   proof swaps.order_does_not_matter(region, request, unordered, chosen)
 
-  // A new site came either from the first plan or from a swap.
   spec known = sites + request.pinned
+
+  // A new site came either from the first plan or from a swap.
   prove positions.new_count(known, unordered) <= request.spare_vans(sites) + outcome.swap_count
 
   sites = chosen
