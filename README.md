@@ -65,7 +65,7 @@ Times and callouts are whole numbers, in any units. Where there's no road, give 
 
 **The search** starts from the current and pinned sites. While there are too few, it adds the site that helps most, and while there are too many, it gives up the unpinned one that's missed least. Then it makes the best swap of an unpinned site for a free one, until none helps or it has made `MaxSwaps` of them. The result needn't be the best possible plan, since moving two vans at once might still help.
 
-**A van** is a position in `Sites`. One whose site is still chosen stays there, or if several shared it, the first does. One whose site is swapped for another goes to that one. New pins and added sites go to the vans that have no site of their own. A smaller fleet loses its last positions.
+**A van** is a position in `Sites`. One whose site is still chosen stays there, or if several shared it, the first does. One whose site is swapped for another goes to that one. New pins and added sites go to the vans that have no site of their own. A smaller fleet loses its last positions, and if one of their sites is kept, another van goes there. The library doesn't know how far apart the sites are, so a different pairing of vans and sites may mean less driving.
 
 **Cover** is `BackedUp` if two vans can reach the area within the target, `Single` if only one can, and `Late` if none can.
 
@@ -80,11 +80,11 @@ These hold for every input to the Stet library. The claims are in [standby.stet]
 - The reported score is the formula above, for the sites that you get.
 - If there are vans enough for the current sites and the pins together, the score never gets worse. Otherwise it can, since a site has to be given up, but the swaps never make it worse from there.
 - If the current plan already meets the request, it either comes back unchanged or scores strictly better.
-- The search says that it's finished exactly when no single swap would improve the score. It only stops short when the count of swaps that it reports has reached `MaxSwaps`.
+- The search says that it's finished exactly when no move of one unpinned van to a free site would improve the score. It only stops short when the count of swaps that it reports has reached `MaxSwaps`.
 - The sites are exactly those of the search described above: the best site to add or give up at each step, and then the best swap, as many times as it reports. Ties go as [NOTES.md](NOTES.md) says.
 - The count of swaps is never more than `MaxSwaps`, and each one lowers the score.
-- If the current plan already meets the request, no more vans move than the count of swaps. From any start, each site that's neither current nor pinned is due to a swap, or to a van that had no site of its own.
-- A van whose site is still chosen stays there, as described above. Any other goes where its own swaps take it, unless it trades with a van that can then stay.
+- If the current plan already meets the request, no more vans move than the count of swaps. Otherwise more can, even if `MaxSwaps` is 0, but there's at most one new unpinned site for each swap and each spare van.
+- A van whose site is still chosen stays there, unless it leaves the fleet or an earlier van shared the site. Any other goes where its own swaps take it, unless it trades with a van that can then stay.
 - Every valid request is answered. Any other is refused, for a reason that's true of it, and changes nothing.
 - Every call ends, and nothing overflows or panics. Running out of memory isn't covered.
 

@@ -86,6 +86,9 @@ var (
 // Cover and Score. Sites may start with any length, and may repeat a site. The plan gets new
 // slices, so a copy of it that was made earlier still has the old plan. If Place returns an error,
 // the plan is unchanged.
+//
+// The score can only get worse if there are too few vans for the current sites and the pins
+// together. A smaller fleet loses its last vans.
 func (plan *Plan) Place(region Region, request Request) (Outcome, error) {
 	placed, outcome, err := placeVans(region, request, plan.Sites)
 	if err == nil {
