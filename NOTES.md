@@ -1,27 +1,29 @@
 # Notes
 
 ## Open questions
-- **May the score get worse when the request rules out the current sites?** With fewer vans, or a new pin and no spare van, the spec's "never gets worse" can clash with its "exactly the requested number, including every pinned one". The number and the pins win. The sites that are missed least are given up, and the swaps never make it worse from there. So a new pin can leave the score worse even where moving two more vans at once would have avoided that. The alternative is to refuse a request whose plan scores worse.
-- **Should `MaxSwaps` also limit the moves that the request forces?** It does not. A new pin, a change in the number of vans, or two vans at one site can move a van even with a limit of 0, and that isn't counted as a swap.
-- **Should vans be paired with their new sites by distance?** They aren't, since the library has no times between sites. With two new pins, two vans may each be sent to the pin that's nearer the other. Dispatch can pair them differently and call `Assess`, or the library could take those times.
-- **Which van should leave a smaller fleet?** The last in the list does, even if its site is kept, and then another van drives there. The alternative is to retire the van whose site is given up, which would renumber the rest.
-- **What is the extra cost of a long wait?** The spec gives no formula. The caller gives a target time and a penalty, and each unit of time past the target costs that much extra.
-- **Should weak backup cover count in the score?** The spec only asks to show it, so it does not. A van that can't lower the score stays put, or if it's new takes the lowest free site, even where another would give better backup.
-- **Should there be a value for "no road"?** There isn't, and a very large time counts like any other. So a van with no road to an area can be named as its first or backup, with that time. The largest time can also get a region refused, once the total of callouts × (`Penalty` + 1) passes about 2 billion.
-- **Are whole numbers enough?** Times and callouts are 32-bit whole numbers in units of the caller's choice, so that scores compare exactly. A fractional forecast has to be scaled, say to callouts a year.
+- **Should "no road" count in full as a backup's time?** It does, since it's only a large time. With a busy share, an area whose backup has no road can outweigh all the others, so a small island with two sites can get two vans. A lone van's score takes the slowest time too. To avoid that, give "no road" the longest wait that a member could really have. The alternative is a limit on the backup's time.
 
 ## Rules that must always hold
 1. I get exactly as many sites as I asked for, all different, and every site that I pinned is among them.
 2. Each area's first van is its nearest, and its backup is the nearest of the others.
-3. If there are vans enough for my current sites and my pins, the new plan never scores worse than my current one.
-4. When the search says that it's finished, moving any one unpinned van to a free site wouldn't improve the score.
-5. The score that I'm told is the true score of the sites that I'm given.
-6. A request that makes sense is always answered. Any other is refused, and leaves my plan as it was.
+3. If there are vans enough for my current sites and my pins, the new plan never scores worse than those sites, each counted once.
+4. At any busy share, when the search says that it's finished, moving any one unpinned van to a free site wouldn't improve the score.
+5. At any busy share, the score that I'm told is the true score of the sites that I'm given, however large the numbers are.
+6. A request that makes sense is always answered. Any other is refused, and leaves my plan as it was, with its workloads and late callouts.
 7. If my current plan meets my request, no van moves unless the score improves.
 8. The count of swaps that I'm told is the number that were made, and never more than my limit. If my current plan meets my request, no more vans move than that.
 9. Each van starts the search at its own site, unless it has lost that, and goes where its own swaps take it. Vans only trade their new sites so that one of them can stay where it is.
+10. The workloads add up to exactly the region's callouts, and each is less than one callout from its exact share.
 
 ## Other rules
+- The busy share is a whole percentage from 0 to 99, and is 0 unless it's set. Any other is refused, with a reason of its own.
+- The score weighs the cost of each area's first van by 100 − busy, and its backup's by busy. The total is divided by 100 and rounded down once. A lone van's backup time is the slowest in the matrix.
+- Every step of the search compares the rounded score, so two plans that round to the same number tie.
+- Two vans at one site back each other up in an assessment. Placing parts them, even if that scores worse.
+- A van's workload is (100 − busy)% of the callouts where it's first, and busy% of those where it's backup. A lone van gets them all. Each is rounded down, and those left over go one each to the vans that lost the largest fractions, the earlier on a tie.
+- The late callouts are all of those in areas that no van reaches within the target, and busy% of those in areas that exactly one does. The total is rounded down once.
+- A region whose total callouts don't fit in a signed 64-bit number is refused, for the same reason as one whose score doesn't. The busy share never makes a region too large.
+- The number of vans and the pins outrank "never worse", and the moves that they force don't count toward `MaxSwaps`.
 - Of two vans that are equally near an area, the earlier in the list is first.
 - Of two equally good sites to add or swap to, the lower number wins. Of two that are equally good to give up or swap from, the earlier van's goes.
 - Before the swaps, the vans are dealt the current sites that are left, then the new pins, then the sites that were added. Each van in turn then trades for its current site, if that's among them and no earlier van shares it. They trade again after the swaps.
