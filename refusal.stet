@@ -7,7 +7,8 @@ pub type Refusal =
   | empty_region
   // There isn't exactly one travel time for each site and area.
   | wrong_matrix_size
-  // The score wouldn't fit in 64 bits if every area had the slowest time in the matrix.
+  // The score wouldn't fit in 64 bits if every area had the slowest time in the matrix, or the
+  // total of the callouts wouldn't.
   | score_too_large
   // There isn't exactly one place to write each area's cover.
   | wrong_cover_size
@@ -21,6 +22,8 @@ pub type Refusal =
   | more_pins_than_vans
   // A limit on swaps can be 0, but no less.
   | negative_max_swaps
+  // The busy share isn't from 0 to 99.
+  | busy_share_out_of_range
 
 // The reason names something that's really wrong with the region.
 pub spec fn Refusal.is_true_of_region(self, region: Region) -> Bool {
@@ -28,6 +31,8 @@ pub spec fn Refusal.is_true_of_region(self, region: Region) -> Bool {
     :empty_region => region.site_count <= 0 or region.callouts.is_empty()
     :wrong_matrix_size => region.times.size != region.site_count * region.callouts.size
     :score_too_large => region.ceiling(region.callouts.size) > Int.max_value()
+      or region.total_callouts(region.callouts.size) > Int.max_value()
+    :busy_share_out_of_range => not 0 <= region.busy_share <= 99
     else => false
   }
 }

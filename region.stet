@@ -14,6 +14,8 @@ pub data Region {
   target: Time,
   // What each unit of time past the target costs, on top of the 1 that any unit costs.
   penalty: u16,
+  // The percentage of callouts that find their first van out, and go to the backup.
+  busy_share: Int = 0,
 }
 
 pub spec fn Region.time(self, site: Int, area: Int) -> Int {
@@ -55,16 +57,24 @@ pub spec fn Region.ceiling(self, area_count: Int) -> Int {
   range_list(0, area_count).sum(area => @cost(area, @slowest()))
 }
 
+// The callouts in the first few areas.
+pub spec fn Region.total_callouts(self, area_count: Int) -> Int {
+  range_list(0, area_count).sum(area => @callouts.get(area) else 0)
+}
+
 pub spec fn Region.has_sites(self, sites: [Int]) -> Bool {
   every site in sites { 0 <= site < @site_count }
 }
 
 // The matrix is whole, and the score would fit in an Int even if every area had the slowest wait.
+// So would all of the callouts together.
 pub spec fn Region.is_valid(self) -> Bool {
   @site_count > 0
     and @callouts.size > 0
     and @times.size == @site_count * @callouts.size
     and @ceiling(@callouts.size) <= Int.max_value()
+    and @total_callouts(@callouts.size) <= Int.max_value()
+    and 0 <= @busy_share <= 99
 }
 
 // Adding sites never makes the score worse, and their order doesn't matter.

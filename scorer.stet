@@ -17,13 +17,16 @@ pub fn Scorer.new(region: Region) -> Scorer fails Refusal {
     fail :wrong_matrix_size
   }
 
+  if not 0 <= region.busy_share <= 99 { fail :busy_share_out_of_range }
+
   slowest = region.times.max() else never
-  var ceiling = 0
+  var ceiling = 0, total_callouts = 0
   for area, callouts in region.callouts {
-    invariant ceiling == region.ceiling(area)
+    invariant ceiling == region.ceiling(area) and total_callouts == region.total_callouts(area)
 
     cost = callout_cost(region, slowest).checked_mul(callouts) else fail :score_too_large
     ceiling = ceiling.checked_add(cost) else fail :score_too_large
+    total_callouts = total_callouts.checked_add(callouts) else fail :score_too_large
   }
 
   Scorer { region, slowest }

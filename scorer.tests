@@ -33,3 +33,14 @@ test "a region is refused only once its worst score doesn't fit" {
   expect Scorer(Region { ..region, callouts: [1 << 31, 1] }) fails :score_too_large
   expect Scorer(Region { ..region, penalty: 1 }) fails :score_too_large
 }
+
+test "the busy share may be from 0 to 99" {
+  times: List<Time> = [60]
+  callouts: List<u32> = [10]
+  region = region_of(1, times, callouts)
+  expect Scorer(region).region.busy_share == 0
+  expect Scorer(Region { ..region, busy_share: 99 }).region.busy_share == 99
+
+  busy_share = each(-1, 100, Int.min_value(), Int.max_value())
+  expect Scorer(Region { ..region, busy_share }) fails :busy_share_out_of_range
+}

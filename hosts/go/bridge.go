@@ -102,6 +102,7 @@ func (call *libraryCall) region(region Region) *C.standby_Region {
 		callouts:   call.numbers(region.Callouts),
 		target:     C.uint32_t(region.Target),
 		penalty:    C.uint16_t(region.Penalty),
+		busy_share: C.int64_t(region.BusyShare),
 	}
 }
 
@@ -184,6 +185,8 @@ func refusalError(refusal *C.standby_Refusal) error {
 		return ErrTooManyPins
 	case C.standby_Refusal_negative_max_swaps:
 		return ErrMaxSwaps
+	case C.standby_Refusal_busy_share_out_of_range:
+		return ErrBusyShare
 	case C.standby_Refusal_unknown_site:
 		return fmt.Errorf("%w %d", ErrUnknownSite, *(*int64)(unsafe.Pointer(&refusal.anon0)))
 	}

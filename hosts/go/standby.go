@@ -17,6 +17,9 @@ type Region struct {
 	Target uint32
 	// Penalty is what each unit of time past Target costs, on top of the 1 that any unit costs.
 	Penalty uint16
+	// BusyShare is the percentage of callouts that find their first van out, and go to the backup.
+	// It may be from 0 to 99.
+	BusyShare int
 }
 
 // Request says what a plan must have.
@@ -70,7 +73,8 @@ const (
 	BackedUp                 // The backup can too.
 )
 
-// These are the reasons for refusing a call. Test for them with errors.Is.
+// These are the reasons for refusing a call. Test for them with errors.Is. ErrScoreTooLarge is also
+// for a region whose total callouts don't fit in an int64.
 var (
 	ErrEmptyRegion   = errors.New("standby: the region has no sites or no areas")
 	ErrMatrixSize    = errors.New("standby: there must be one time for each site and area")
@@ -80,6 +84,7 @@ var (
 	ErrTooManyVans   = errors.New("standby: there are more vans than sites")
 	ErrTooManyPins   = errors.New("standby: there are more pinned sites than vans")
 	ErrMaxSwaps      = errors.New("standby: MaxSwaps is negative")
+	ErrBusyShare     = errors.New("standby: BusyShare must be from 0 to 99")
 )
 
 // Place replaces Sites, which has where the vans wait now, with where they should, and fills in
