@@ -2,6 +2,7 @@
 
 import random
 import ./cover { Cover, Responder, Strength }
+import ./figures { Figures }
 import ./region { Region }
 import ./swaps { Outcome }
 
@@ -12,6 +13,7 @@ pub data Sample {
   callouts: List<u32>,
   target: u32,
   penalty: u16,
+  busy_share: Int = 0,
 }
 
 pub fn Sample.region(self) -> Region {
@@ -21,6 +23,7 @@ pub fn Sample.region(self) -> Region {
     callouts: @callouts,
     target: @target,
     penalty: @penalty,
+    busy_share: @busy_share,
   }
 }
 
@@ -79,6 +82,16 @@ pub fn Sample.covers(self, sites: [Int]) -> List<Cover> {
     strength = [Strength.late, Strength.single, Strength.backed_up][min(on_time, 2)]
     Cover { first: vans[0], backup: vans.get(1), strength }
   })
+}
+
+pub fn Sample.figures(self, sites: [Int]) -> Figures {
+  var late = 0, single = 0
+  for area, cover in @covers(sites) {
+    if cover.strength == :late { late += @callouts[area] }
+    if cover.strength == :single { single += @callouts[area] }
+  }
+
+  Figures { late_callouts: late + single * @busy_share / 100 }
 }
 
 pub fn Sample.score(self, sites: [Int]) -> Int {

@@ -3,6 +3,7 @@
 must not panic
 
 import ./cover { Cover }
+import ./figures { Figures }
 import ./greedy
 import ./method
 import ./positions
@@ -13,12 +14,13 @@ import ./scorer { Scorer }
 import ./swaps { Outcome, no_swap_improves }
 
 // Rewrites `sites` from where the vans wait now to where they should, and fills in each area's
-// cover. The current list may have any length, and may repeat a site.
+// cover and the figures. The current list may have any length, and may repeat a site.
 export fn place_vans(
   region: Region,
   request: Request,
   edit sites: List<Int>,
   edit covers: [Cover],
+  edit figures: Figures,
 ) -> Outcome fails Refusal {
   claim terminates
   claim succeeds
@@ -26,7 +28,10 @@ export fn place_vans(
       and request.is_valid(region)
       and region.has_sites(old sites)
       and covers.size == region.callouts.size)
-  claim if fails { sites == old sites and covers == old covers }
+  claim if fails {
+    sites == old sites and covers == old covers and figures == old figures
+  }
+
   claim if fails reason {
     reason.is_true_of_plan(region, sites, covers.size) or reason.is_true_of_request(region, request)
   }
@@ -34,6 +39,7 @@ export fn place_vans(
   claim if succeeds { request.is_met_by(region, sites) }
   claim if succeeds { positions.are_kept(old sites, sites) }
   claim if succeeds { cover.all_right(covers, region, sites) }
+  claim if succeeds { figures.are_right(region, sites) }
   claim if succeeds { result.score == region.score(sites) }
   claim if succeeds and request.has_room_for(old sites) { result.score <= region.score(old sites) }
   claim if succeeds {
@@ -106,19 +112,21 @@ export fn place_vans(
 
   sites = chosen
   _ = cover.assign(scorer, sites, edit covers)
+  figures = Figures(scorer, sites, covers)
   outcome
 }
 
-// Returns the score of vans that wait at these sites, and fills in each area's cover. Several vans
-// may share a site.
-export fn assess(region: Region, sites: [Int], edit covers: [Cover]) -> Int fails Refusal {
+// Returns the score of vans that wait at these sites, and fills in each area's cover and the
+// figures. Several vans may share a site.
+export fn assess(region: Region, sites: [Int], edit covers: [Cover], edit figures: Figures) -> Int
+    fails Refusal {
   claim terminates
   claim succeeds
     == (region.is_valid()
       and covers.size == region.callouts.size
       and sites.size > 0
       and region.has_sites(sites))
-  claim if fails { covers == old covers }
+  claim if fails { covers == old covers and figures == old figures }
   claim if fails reason {
     reason.is_true_of_plan(region, sites, covers.size) or (reason is :no_vans and sites.is_empty())
   }
@@ -127,11 +135,15 @@ export fn assess(region: Region, sites: [Int], edit covers: [Cover]) -> Int fail
     result == region.score(sites) and cover.all_right(covers, region, sites)
   }
 
+  claim if succeeds { figures.are_right(region, sites) }
+
   scorer = Scorer(region)
   if covers.size != region.callouts.size { fail :wrong_cover_size }
   if sites.is_empty() { fail :no_vans }
   check_sites(region, sites)
-  cover.assign(scorer, sites, edit covers)
+  score = cover.assign(scorer, sites, edit covers)
+  figures = Figures(scorer, sites, covers)
+  score
 }
 
 fn check_request(region: Region, request: Request) fails Refusal {

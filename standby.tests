@@ -4,8 +4,8 @@ import ./plain { Sample, in_van_order, random_sample, road }
 
 test "an assessment gives each area's two nearest vans, and shows where cover is weak" {
   sample = road([0, 10, 50], areas: [4, 15, 30], callouts: [1, 2, 3], penalty: 2)
-  var covers = sample.blank_covers()
-  expect assess(sample.region(), [1, 0], edit covers) == 4 + 2 * 5 + 3 * (20 + 2 * 10)
+  var covers = sample.blank_covers(), figures = Figures {}
+  expect assess(sample.region(), [1, 0], edit covers, edit figures) == 4 + 2 * 5 + 3 * (20 + 2 * 10)
   expect covers[0].first == Responder { van: 1, time: 4 }
   expect covers[0].backup == Responder { van: 0, time: 6 }
   expect covers.map(area => area.strength) == [:backed_up, :single, :late]
@@ -13,39 +13,40 @@ test "an assessment gives each area's two nearest vans, and shows where cover is
 
 test "a lone van has no backup, and two at one site back each other up" {
   sample = road([0], areas: [10], callouts: [1])
-  var covers = sample.blank_covers()
+  var covers = sample.blank_covers(), figures = Figures {}
   first = Responder { van: 0, time: 10 }
-  _ = assess(sample.region(), [0], edit covers)
+  _ = assess(sample.region(), [0], edit covers, edit figures)
   expect covers == [Cover { first, backup: none, strength: :single }]
-  _ = assess(sample.region(), [0, 0], edit covers)
+  _ = assess(sample.region(), [0, 0], edit covers, edit figures)
   expect covers == [Cover { first, backup: Responder { van: 1, time: 10 }, strength: :backed_up }]
 }
 
 test "of vans that are equally near, the earlier is first and the next is the backup" {
   sample = road([0, 10, 20], areas: [5], callouts: [1])
-  var covers = sample.blank_covers()
-  _ = assess(sample.region(), [2, 1, 0, 1], edit covers)
+  var covers = sample.blank_covers(), figures = Figures {}
+  _ = assess(sample.region(), [2, 1, 0, 1], edit covers, edit figures)
   expect covers[0].first == Responder { van: 1, time: 5 }
   expect covers[0].backup == Responder { van: 2, time: 5 }
 }
 
 test "an assessment that makes no sense is refused" {
   sample = road([0, 10], areas: [4, 15], callouts: [1, 2])
-  var covers = sample.blank_covers()
-  expect assess(sample.region(), [], edit covers) fails :no_vans
-  expect assess(sample.region(), [0, 2], edit covers) fails :unknown_site(2)
-  expect assess(sample.region(), [-1], edit covers) fails :unknown_site(-1)
-  expect assess(sample.region(), [0], edit covers[..1]) fails :wrong_cover_size
-  expect covers == sample.blank_covers()
+  var covers = sample.blank_covers(), figures = Figures {}
+  expect assess(sample.region(), [], edit covers, edit figures) fails :no_vans
+  expect assess(sample.region(), [0, 2], edit covers, edit figures) fails :unknown_site(2)
+  expect assess(sample.region(), [-1], edit covers, edit figures) fails :unknown_site(-1)
+  expect assess(sample.region(), [0], edit covers[..1], edit figures) fails :wrong_cover_size
+  expect covers == sample.blank_covers() and figures == Figures {}
 }
 
 test "an assessment matches the plain version" (seed: u32) {
   var rng = random.new(seed)
   sample = random_sample(edit rng)
   sites = sample.random_sites(1 + rng.below(5), edit rng)
-  var covers = sample.blank_covers()
-  expect assess(sample.region(), sites, edit covers) == sample.score(sites)
+  var covers = sample.blank_covers(), figures = Figures {}
+  expect assess(sample.region(), sites, edit covers, edit figures) == sample.score(sites)
   expect covers == sample.covers(sites)
+  expect figures == sample.figures(sites)
 }
 
 test "a placement keeps every rule, from any start" (seed: u32) {
@@ -56,13 +57,19 @@ test "a placement keeps every rule, from any start" (seed: u32) {
   current = sample.random_sites(rng.below(sample.site_count + 2), edit rng)
   max_swaps: Int? = if rng.below(2) == 0 { none } else { rng.below(3) }
 
-  var sites = copy current, covers = sample.blank_covers()
-  outcome =
-    place_vans(sample.region(), Request { van_count, pinned, max_swaps }, edit sites, edit covers)
+  var sites = copy current, covers = sample.blank_covers(), figures = Figures {}
+  outcome = place_vans(
+    sample.region(),
+    Request { van_count, pinned, max_swaps },
+    edit sites,
+    edit covers,
+    edit figures,
+  )
 
   expect sites.size == van_count and Set.of(sites).size == van_count
   expect pinned.all(pin => sites.has(pin))
   expect covers == sample.covers(sites)
+  expect figures == sample.figures(sites)
   expect outcome.score == sample.score(sites)
   expect outcome.is_finished == (sample.after_best_swap(pinned, sites) is none)
   expect outcome.is_finished or max_swaps == outcome.swap_count
@@ -76,8 +83,8 @@ test "a placement keeps every rule, from any start" (seed: u32) {
 }
 
 fn placement(sample: Sample, request: Request, current: [Int]) -> (List<Int>, Outcome) {
-  var sites = copy current, covers = sample.blank_covers()
-  outcome = place_vans(sample.region(), request, edit sites, edit covers)
+  var sites = copy current, covers = sample.blank_covers(), figures = Figures {}
+  outcome = place_vans(sample.region(), request, edit sites, edit covers, edit figures)
   (sites, outcome)
 }
 
@@ -116,9 +123,9 @@ test "adding or giving up a site isn't a swap, and a later swap can undo it" {
 }
 
 fn placed(sample: Sample, request: Request, current: [Int]) -> List<Int> {
-  var sites = copy current, covers = sample.blank_covers()
-  _ = place_vans(sample.region(), request, edit sites, edit covers) catch refusal {
-    expect sites == current and covers == sample.blank_covers()
+  var sites = copy current, covers = sample.blank_covers(), figures = Figures {}
+  _ = place_vans(sample.region(), request, edit sites, edit covers, edit figures) catch refusal {
+    expect sites == current and covers == sample.blank_covers() and figures == Figures {}
     fail refusal
   }
 
@@ -139,8 +146,16 @@ test "a request that can't be met is refused, and changes nothing" {
 test "a placement needs a place for each area's cover" {
   sample = road([0, 10], areas: [4, 15], callouts: [1, 2])
   request = Request { van_count: 1, pinned: [] }
-  var sites: List<Int> = [0], covers = List.filled(each(0, 1, 3), Cover.blank())
-  expect place_vans(sample.region(), request, edit sites, edit covers) fails :wrong_cover_size
+  var sites: List<Int> = [0]
+  var covers = List.filled(each(0, 1, 3), Cover.blank())
+  var figures = Figures {}
+  expect place_vans(
+    sample.region(),
+    request,
+    edit sites,
+    edit covers,
+    edit figures,
+  ) fails :wrong_cover_size
   expect sites == [0]
 }
 

@@ -32,9 +32,10 @@ func placeVans(region Region, request Request, current []int) (Plan, Outcome, er
 	lent := call.sites(current)
 	sites := C.standby_IntList{data: lent.data, size: lent.size}
 	covers := make([]C.standby_Cover, len(region.Callouts))
+	var figures C.standby_Figures
 	var result C.standby_OutcomeOrRefusal
-	status := C.standby_try_place_vans(
-		call.heap, call.region(region), call.request(request), &sites, lendCovers(covers), &result)
+	status := C.standby_try_place_vans(call.heap,
+		call.region(region), call.request(request), &sites, lendCovers(covers), &figures, &result)
 	if status != C.standby_RETURNED {
 		return Plan{}, Outcome{}, stopError()
 	}
@@ -44,7 +45,7 @@ func placeVans(region Region, request Request, current []int) (Plan, Outcome, er
 		return Plan{}, Outcome{}, refusalError((*C.standby_Refusal)(payload))
 	}
 	outcome := (*C.standby_Outcome)(payload)
-	plan := Plan{Sites: readSites(sites), Cover: readCovers(covers), Score: int64(outcome.score)}
+	plan := readPlan(readSites(sites), covers, int64(outcome.score), figures)
 	return plan, Outcome{SwapCount: int(outcome.swap_count), Finished: bool(outcome.is_finished)}, nil
 }
 
@@ -56,9 +57,10 @@ func assess(region Region, sites []int) (Plan, error) {
 	defer call.end()
 
 	covers := make([]C.standby_Cover, len(region.Callouts))
+	var figures C.standby_Figures
 	var result C.standby_IntOrRefusal
 	status := C.standby_try_assess(
-		call.heap, call.region(region), call.sites(sites), lendCovers(covers), &result)
+		call.heap, call.region(region), call.sites(sites), lendCovers(covers), &figures, &result)
 	if status != C.standby_RETURNED {
 		return Plan{}, stopError()
 	}
@@ -67,7 +69,7 @@ func assess(region Region, sites []int) (Plan, error) {
 	if result.kind == C.standby_IntOrRefusal_failed {
 		return Plan{}, refusalError((*C.standby_Refusal)(payload))
 	}
-	return Plan{Sites: sites, Cover: readCovers(covers), Score: *(*int64)(payload)}, nil
+	return readPlan(sites, covers, *(*int64)(payload), figures), nil
 }
 
 // A libraryCall owns what the library allocates during one call, and pins what Go lends it.
@@ -137,6 +139,15 @@ func (call *libraryCall) sites(sites []int) C.standby_IntSlice {
 
 func lendCovers(covers []C.standby_Cover) C.standby_MutableCoverSlice {
 	return C.standby_MutableCoverSlice{data: unsafe.SliceData(covers), size: C.size_t(len(covers))}
+}
+
+func readPlan(sites []int, covers []C.standby_Cover, score int64, figures C.standby_Figures) Plan {
+	return Plan{
+		Sites:        sites,
+		Cover:        readCovers(covers),
+		Score:        score,
+		LateCallouts: int64(figures.late_callouts),
+	}
 }
 
 func readSites(sites C.standby_IntList) []int {

@@ -18,9 +18,10 @@ func TestTheLargestScore(t *testing.T) {
 	// The largest int64 is 2^31 times the largest time, and then 2^31 - 1 more.
 	region := Region{SiteCount: 1, Times: []uint32{math.MaxUint32}, Callouts: []uint32{1 << 31}}
 	want := Plan{
-		Sites: []int{0},
-		Cover: []Cover{{Responder{0, math.MaxUint32}, nil, Late}},
-		Score: math.MaxInt64 - (1<<31 - 1),
+		Sites:        []int{0},
+		Cover:        []Cover{{Responder{0, math.MaxUint32}, nil, Late}},
+		Score:        math.MaxInt64 - (1<<31 - 1),
+		LateCallouts: 1 << 31,
 	}
 
 	placed, assessed := Plan{}, Plan{Sites: []int{0}}

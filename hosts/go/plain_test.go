@@ -41,11 +41,20 @@ func plainCover(region Region, sites []int, area int) Cover {
 	return cover
 }
 
+func plainLateCallouts(region Region, covers []Cover) int64 {
+	callouts := map[Strength]int64{}
+	for area, cover := range covers {
+		callouts[cover.Strength] += int64(region.Callouts[area])
+	}
+	return callouts[Late] + callouts[Single]*int64(region.BusyShare)/100
+}
+
 func plainPlan(region Region, sites []int) Plan {
 	plan := Plan{Sites: slices.Clone(sites), Score: plainScore(region, sites)}
 	for area := range region.Callouts {
 		plan.Cover = append(plan.Cover, plainCover(region, sites, area))
 	}
+	plan.LateCallouts = plainLateCallouts(region, plan.Cover)
 	return plan
 }
 

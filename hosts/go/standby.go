@@ -48,6 +48,9 @@ type Plan struct {
 	Cover []Cover
 	// Score is the weighted response time. Lower is better.
 	Score int64
+	// LateCallouts is how many callouts are expected to wait longer than the target: all of those in
+	// Late areas, and BusyShare percent of those in Single ones.
+	LateCallouts int64
 }
 
 // Cover has an area's nearest van, and the nearest of the others.
@@ -88,7 +91,7 @@ var (
 )
 
 // Place replaces Sites, which has where the vans wait now, with where they should, and fills in
-// Cover and Score. Sites may start with any length, and may repeat a site. The plan gets new
+// the rest. Sites may start with any length, and may repeat a site. The plan gets new
 // slices, so a copy of it that was made earlier still has the old plan. If Place returns an error,
 // the plan is unchanged.
 //
@@ -102,7 +105,7 @@ func (plan *Plan) Place(region Region, request Request) (Outcome, error) {
 	return outcome, err
 }
 
-// Assess fills in Cover and Score for the plan's Sites as they are. Several vans may share a site.
+// Assess fills in the rest of the plan for its Sites as they are. Several vans may share a site.
 // If it returns an error, the plan is unchanged.
 func (plan *Plan) Assess(region Region) error {
 	assessed, err := assess(region, plan.Sites)

@@ -39,7 +39,8 @@ func TestAssess(t *testing.T) {
 			{Responder{0, 5}, &Responder{1, 15}, Single},
 			{Responder{0, 20}, &Responder{1, 30}, Late},
 		},
-		Score: 4 + 2*5 + 3*(20+2*10),
+		Score:        4 + 2*5 + 3*(20+2*10),
+		LateCallouts: 3,
 	})
 }
 
