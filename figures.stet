@@ -3,14 +3,20 @@
 import ./cover { Cover }
 import ./region { Region }
 import ./scorer { Scorer }
+import ./workloads
 
 pub data Figures {
+  // Each van's expected callouts, in the vans' order.
+  workloads: List<Int> = [],
   // How many callouts are expected to wait longer than the target.
   late_callouts: Int = 0,
 }
 
-pub spec fn Figures.are_right(self, region: Region, sites: [Int]) -> Bool {
-  @late_callouts == late_hundredths(region, sites, region.callouts.size) / 100
+pub spec fn Figures.are_right(self, region: Region, sites: [Int], covers: [Cover]) -> Bool {
+  @workloads.size == sites.size
+    and workloads.are_fair(@workloads, region, covers)
+    and workloads.favor_largest_fractions(@workloads, region, covers)
+    and @late_callouts == late_hundredths(region, sites, region.callouts.size) / 100
 }
 
 // The late callouts in the first few areas, before they're rounded.
@@ -27,9 +33,12 @@ spec fn late_hundredths(region: Region, sites: [Int], area_count: Int) -> Int {
 
 pub fn Figures.new(scorer: Scorer, sites: [Int], covers: [Cover]) -> Figures {
   proved require cover.all_right(covers, scorer.region, sites)
-  claim result.are_right(scorer.region, sites)
+  claim result.are_right(scorer.region, sites, covers)
 
-  Figures { late_callouts: late_callouts(scorer, sites, covers) }
+  Figures {
+    workloads: workloads.of(scorer, sites, covers),
+    late_callouts: late_callouts(scorer, sites, covers),
+  }
 }
 
 fn late_callouts(scorer: Scorer, sites: [Int], covers: [Cover]) -> Int {

@@ -85,13 +85,24 @@ pub fn Sample.covers(self, sites: [Int]) -> List<Cover> {
 }
 
 pub fn Sample.figures(self, sites: [Int]) -> Figures {
-  var late = 0, single = 0
+  var late = 0, single = 0, hundredths = List.filled(sites.size, 0)
   for area, cover in @covers(sites) {
     if cover.strength == :late { late += @callouts[area] }
     if cover.strength == :single { single += @callouts[area] }
+    if cover.backup is some(backup) {
+      hundredths[cover.first.van] += (100 - @busy_share) * @callouts[area]
+      hundredths[backup.van] += @busy_share * @callouts[area]
+    } else {
+      hundredths[0] += 100 * Int(@callouts[area])
+    }
   }
 
-  Figures { late_callouts: late + single * @busy_share / 100 }
+  var workloads = hundredths.map(exact => exact / 100)
+  left_over = @callouts.sum(callouts => Int(callouts)) - workloads.sum()
+  queue = List.filled_by(sites.size, van => van).sorted_by(van => -(hundredths[van] % 100))
+  for van in queue[..left_over] { workloads[van] += 1 }
+
+  Figures { workloads, late_callouts: late + single * @busy_share / 100 }
 }
 
 pub fn Sample.score(self, sites: [Int]) -> Int {

@@ -3,9 +3,14 @@
 import ./refusal { Refusal }
 import ./region { Region, Time }
 
-pub type Scorer { pub readonly region: Region, pub readonly slowest: Time }
+pub type Scorer {
+  pub readonly region: Region,
+  pub readonly slowest: Time,
+  pub readonly total_callouts: Int,
+}
   claim @region.is_valid()
   claim @slowest == @region.slowest()
+  claim @total_callouts == @region.total_callouts(@region.callouts.size)
 
 pub fn Scorer.new(region: Region) -> Scorer fails Refusal {
   claim succeeds == region.is_valid()
@@ -29,7 +34,7 @@ pub fn Scorer.new(region: Region) -> Scorer fails Refusal {
     total_callouts = total_callouts.checked_add(callouts) else fail :score_too_large
   }
 
-  Scorer { region, slowest }
+  Scorer { region, slowest, total_callouts }
 }
 
 // Returns a site's travel time to each area.

@@ -39,7 +39,7 @@ export fn place_vans(
   claim if succeeds { request.is_met_by(region, sites) }
   claim if succeeds { positions.are_kept(old sites, sites) }
   claim if succeeds { cover.all_right(covers, region, sites) }
-  claim if succeeds { figures.are_right(region, sites) }
+  claim if succeeds { figures.are_right(region, sites, covers) }
   claim if succeeds { result.score == region.score(sites) }
   claim if succeeds and request.has_room_for(old sites) { result.score <= region.score(old sites) }
   claim if succeeds {
@@ -135,7 +135,7 @@ export fn assess(region: Region, sites: [Int], edit covers: [Cover], edit figure
     result == region.score(sites) and cover.all_right(covers, region, sites)
   }
 
-  claim if succeeds { figures.are_right(region, sites) }
+  claim if succeeds { figures.are_right(region, sites, covers) }
 
   scorer = Scorer(region)
   if covers.size != region.callouts.size { fail :wrong_cover_size }

@@ -45,7 +45,7 @@ func placeVans(region Region, request Request, current []int) (Plan, Outcome, er
 		return Plan{}, Outcome{}, refusalError((*C.standby_Refusal)(payload))
 	}
 	outcome := (*C.standby_Outcome)(payload)
-	plan := readPlan(readSites(sites), covers, int64(outcome.score), figures)
+	plan := readPlan(readList[int](sites), covers, int64(outcome.score), figures)
 	return plan, Outcome{SwapCount: int(outcome.swap_count), Finished: bool(outcome.is_finished)}, nil
 }
 
@@ -146,14 +146,16 @@ func readPlan(sites []int, covers []C.standby_Cover, score int64, figures C.stan
 		Sites:        sites,
 		Cover:        readCovers(covers),
 		Score:        score,
+		Workloads:    readList[int64](figures.workloads),
 		LateCallouts: int64(figures.late_callouts),
 	}
 }
 
-func readSites(sites C.standby_IntList) []int {
-	read := make([]int, sites.size)
-	for van, site := range unsafe.Slice(sites.data, sites.size) {
-		read[van] = int(site)
+// readList copies a list off the call's heap.
+func readList[Number int | int64](list C.standby_IntList) []Number {
+	read := make([]Number, list.size)
+	for i, number := range unsafe.Slice(list.data, list.size) {
+		read[i] = Number(number)
 	}
 	return read
 }

@@ -21,6 +21,7 @@ func TestTheLargestScore(t *testing.T) {
 		Sites:        []int{0},
 		Cover:        []Cover{{Responder{0, math.MaxUint32}, nil, Late}},
 		Score:        math.MaxInt64 - (1<<31 - 1),
+		Workloads:    []int64{1 << 31},
 		LateCallouts: 1 << 31,
 	}
 

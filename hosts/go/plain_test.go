@@ -41,6 +41,34 @@ func plainCover(region Region, sites []int, area int) Cover {
 	return cover
 }
 
+func plainWorkloads(region Region, vanCount int, covers []Cover) []int64 {
+	hundredths, busy, leftOver := make([]int64, vanCount), int64(region.BusyShare), int64(0)
+	for area, cover := range covers {
+		callouts := int64(region.Callouts[area])
+		leftOver += callouts
+		if cover.Backup == nil {
+			hundredths[0] += 100 * callouts
+		} else {
+			hundredths[cover.First.Van] += (100 - busy) * callouts
+			hundredths[cover.Backup.Van] += busy * callouts
+		}
+	}
+
+	var workloads []int64
+	var queue []int
+	for van, exact := range hundredths {
+		workloads, queue = append(workloads, exact/100), append(queue, van)
+		leftOver -= exact / 100
+	}
+	slices.SortStableFunc(queue, func(a, b int) int {
+		return cmp.Compare(hundredths[b]%100, hundredths[a]%100)
+	})
+	for _, van := range queue[:leftOver] {
+		workloads[van]++
+	}
+	return workloads
+}
+
 func plainLateCallouts(region Region, covers []Cover) int64 {
 	callouts := map[Strength]int64{}
 	for area, cover := range covers {
@@ -54,6 +82,7 @@ func plainPlan(region Region, sites []int) Plan {
 	for area := range region.Callouts {
 		plan.Cover = append(plan.Cover, plainCover(region, sites, area))
 	}
+	plan.Workloads = plainWorkloads(region, len(sites), plan.Cover)
 	plan.LateCallouts = plainLateCallouts(region, plan.Cover)
 	return plan
 }

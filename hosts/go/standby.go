@@ -48,6 +48,8 @@ type Plan struct {
 	Cover []Cover
 	// Score is the weighted response time. Lower is better.
 	Score int64
+	// Workloads[van] is that van's expected callouts. They add up to the region's.
+	Workloads []int64
 	// LateCallouts is how many callouts are expected to wait longer than the target: all of those in
 	// Late areas, and BusyShare percent of those in Single ones.
 	LateCallouts int64
@@ -91,9 +93,9 @@ var (
 )
 
 // Place replaces Sites, which has where the vans wait now, with where they should, and fills in
-// the rest. Sites may start with any length, and may repeat a site. The plan gets new
-// slices, so a copy of it that was made earlier still has the old plan. If Place returns an error,
-// the plan is unchanged.
+// the rest. Sites may start with any length, and may repeat a site. The plan gets new slices, so a
+// copy of it that was made earlier still has the old plan. If Place returns an error, the plan is
+// unchanged.
 //
 // The score can only get worse if there are too few vans for the current sites and the pins
 // together. A smaller fleet loses its last vans.

@@ -40,6 +40,7 @@ func TestAssess(t *testing.T) {
 			{Responder{0, 20}, &Responder{1, 30}, Late},
 		},
 		Score:        4 + 2*5 + 3*(20+2*10),
+		Workloads:    []int64{2 + 3, 1},
 		LateCallouts: 3,
 	})
 }
@@ -89,7 +90,8 @@ func TestPlace(t *testing.T) {
 			{Responder{0, 5}, &Responder{1, 17}, Single},
 			{Responder{1, 2}, &Responder{0, 20}, Single},
 		},
-		Score: 6 + 2*5 + 3*2,
+		Score:     6 + 2*5 + 3*2,
+		Workloads: []int64{1 + 2, 3},
 	})
 	expectEqual(t, before.Sites, []int{1, 0})
 }
