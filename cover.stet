@@ -26,6 +26,11 @@ pub fn Cover.blank() -> Cover {
   Cover { first: Responder { van: 0, time: 0 }, backup: none, strength: :late }
 }
 
+// With no backup, this is the wait that `Region.wait` gives to no sites.
+pub fn Cover.backup_time(self, scorer: Scorer) -> Time { @backup?.time else scorer.slowest }
+
+pub fn Cover.names(self, van: Int) -> Bool { @first.van == van or @backup?.van == van }
+
 // The cover names the area's nearest van and the nearest of the others, with their true times.
 // Of two that are equally near, the earlier in the list counts as nearer.
 pub spec fn Cover.is_right(self, region: Region, sites: [Int], area: Int) -> Bool {

@@ -1,7 +1,7 @@
 // Scores the plans that are one move away, from each area's nearest two vans alone.
 
 import ./cover { Cover }
-import ./region { Region, Time }
+import ./region { Region }
 import ./scorer { Scorer }
 
 // Returns, for each van, the score of the sites without that van's.
@@ -29,7 +29,7 @@ pub fn scores_without(scorer: Scorer, sites: [Int], covers: [Cover]) -> List<Int
 
     cost = scorer.cost(area, cover.first.time)
     score += cost
-    losses[cover.first.van] += scorer.cost(area, backup_time(scorer, cover)) - cost
+    losses[cover.first.van] += scorer.cost(area, cover.backup_time(scorer)) - cost
   }
 
   losses.map(loss => score + loss)
@@ -74,7 +74,7 @@ pub fn scores_if_moved(
       moving_is_leaving_and_joining(region, sites, area, van, site)
     }
 
-    backup = backup_time(scorer, cover)
+    backup = cover.backup_time(scorer)
     if time >= backup { continue }
     first = cover.first.time
     saving += scorer.cost(area, first) - scorer.cost(area, min(time, first))
@@ -84,11 +84,8 @@ pub fn scores_if_moved(
   List.filled_by(sites.size, van => without[van] - (saving + regained[van]))
 }
 
-// With no backup, the area has the wait that `Region.wait` gives to no sites.
-fn backup_time(scorer: Scorer, cover: Cover) -> Time { cover.backup?.time else scorer.slowest }
-
 spec fn wait_without(scorer: Scorer, cover: Cover, van: Int) -> Int {
-  if van == cover.first.van { backup_time(scorer, cover) } else { cover.first.time }
+  if van == cover.first.van { cover.backup_time(scorer) } else { cover.first.time }
 }
 
 // When a van leaves, its areas wait for their backups, and no other area is affected.

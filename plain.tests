@@ -105,16 +105,20 @@ pub fn Sample.figures(self, sites: [Int]) -> Figures {
   Figures { workloads, late_callouts: late + single * @busy_share / 100 }
 }
 
-pub fn Sample.score(self, sites: [Int]) -> Int {
-  var score = 0
+// The cost if every callout went to its first van, which has rank 0, or to its backup.
+pub fn Sample.total(self, sites: [Int], rank: Int) -> Int {
+  slowest = @times.max() else panic("the matrix is empty")
+  var total = 0
   for area, callouts in @callouts {
-    wait = Int(@nearest_first(sites, area)[0].time)
-    score += wait * callouts
-    if wait > @target { score += (wait - @target) * @penalty * callouts }
+    wait = Int(@nearest_first(sites, area).get(rank)?.time else slowest)
+    total += wait * callouts
+    if wait > @target { total += (wait - @target) * @penalty * callouts }
   }
 
-  score
+  total
 }
+
+pub fn Sample.score(self, sites: [Int]) -> Int { @total(sites, rank: 0) }
 
 fn Sample.free_sites(self, sites: [Int]) -> List<Int> {
   List.filled_by(@site_count, site => site).filter(site => not sites.has(site))

@@ -37,6 +37,16 @@ pub spec fn Region.wait(self, sites: [Int], area: Int) -> Int {
   min(@wait(sites[..sites.size - 1], area), @time(last, area))
 }
 
+// How long an area waits for the second nearest of some sites, or the slowest time if there are
+// fewer than two. A site that's named twice is its own backup.
+pub spec fn Region.backup_wait(self, sites: [Int], area: Int) -> Int {
+  claim @wait(sites, area) <= result <= @slowest()
+
+  last = sites.last() else return @slowest()
+  earlier = sites[..sites.size - 1]
+  min(@backup_wait(earlier, area), max(@wait(earlier, area), @time(last, area)))
+}
+
 // What an area adds to the score if its callouts wait this long.
 pub spec fn Region.cost(self, area: Int, wait: Int) -> Int {
   Int(@callouts.get(area) else 0) * (wait + @penalty * max(wait - @target, 0))
@@ -50,6 +60,13 @@ pub spec fn Region.subtotal(self, sites: [Int], area_count: Int) -> Int {
   claim result >= 0
 
   range_list(0, area_count).sum(area => @cost(area, @wait(sites, area)))
+}
+
+// The same, if every callout went to the backup.
+pub spec fn Region.backup_subtotal(self, sites: [Int], area_count: Int) -> Int {
+  claim result >= 0
+
+  range_list(0, area_count).sum(area => @cost(area, @backup_wait(sites, area)))
 }
 
 // The most that the first few areas could add to any score.
