@@ -84,16 +84,18 @@ pub fn assign(scorer: Scorer, sites: [Int], edit covers: [Cover]) -> Int {
   claim all_right(covers, region, sites)
   claim result == region.score(sites)
 
-  var score = 0
+  var first = 0, backup = 0
   for area in 0..covers.size {
-    invariant score == region.subtotal(sites, area)
+    invariant first == region.subtotal(sites, area)
+    invariant backup == region.backup_subtotal(sites, area)
 
     cover = cover_of(scorer, sites, area)
     covers[area] = cover
-    score += scorer.cost(area, cover.first.time)
+    first += scorer.cost(area, cover.first.time)
+    backup += scorer.cost(area, cover.backup_time(scorer))
   }
 
-  score
+  scorer.blend(first, backup)
 }
 
 fn cover_of(scorer: Scorer, sites: [Int], area: Int) -> Cover {

@@ -17,8 +17,10 @@ pub fn starting_sites(scorer: Scorer, request: Request, current: [Int]) -> List<
   claim request.is_met_by(region, result)
   claim if request.is_met_by(region, current) { result == current }
   claim new_count(current + request.pinned, result) <= request.spare_vans(current)
-  claim if request.has_room_for(current) { region.score(result) <= region.score(current) } by {
-    more_sites_never_hurt(region, current, result)
+  claim if request.has_room_for(current) {
+    region.score(result) <= region.score(distinct(current))
+  } by {
+    more_sites_never_hurt(region, distinct(current), result)
   }
 
   var sites = without_repeats(current + request.pinned)
@@ -90,38 +92,47 @@ fn top_up(scorer: Scorer, request: Request, edit sites: List<Int>) {
   claim sites == method.after_additions(region, old sites, sites.size - (old sites).size)
 
   var waits = List.filled(scorer.region.callouts.size, scorer.slowest)
+  var backup_waits = List.filled(scorer.region.callouts.size, scorer.slowest)
   for van, site in sites {
-    invariant are_waits(waits, region, sites[..van])
+    invariant are_waits(waits, backup_waits, region, sites[..van])
 
-    shorten(edit waits, scorer.times_from(site))
+    shorten(edit waits, edit backup_waits, scorer.times_from(site))
   }
 
   while sites.size < request.van_count {
     // The waits are kept up to date, so that no site's score has to be worked out from scratch.
-    invariant are_waits(waits, region, sites)
+    invariant are_waits(waits, backup_waits, region, sites)
 
-    site = most_helpful_site(scorer, sites, waits)
+    site = most_helpful_site(scorer, sites, waits, backup_waits)
     sites.push(site)
-    shorten(edit waits, scorer.times_from(site))
+    shorten(edit waits, edit backup_waits, scorer.times_from(site))
   }
 }
 
-spec fn are_waits(waits: [Time], region: Region, sites: [Int]) -> Bool {
+spec fn are_waits(waits: [Time], backup_waits: [Time], region: Region, sites: [Int]) -> Bool {
   waits.size == region.callouts.size
-    and every area, wait in waits { wait == region.wait(sites, area) }
+    and backup_waits.size == waits.size
+    and (every area, wait in waits { wait == region.wait(sites, area) })
+    and every area, wait in backup_waits { wait == region.backup_wait(sites, area) }
 }
 
-fn shorten(edit waits: [Time], times: [Time]) {
-  require waits.size == times.size
+fn shorten(edit waits: [Time], edit backup_waits: [Time], times: [Time]) {
+  require waits.size == times.size and backup_waits.size == times.size
   claim every area, wait in waits { wait == min((old waits)[area], times[area]) }
+  claim every area, wait in backup_waits {
+    wait == min((old backup_waits)[area], max((old waits)[area], times[area]))
+  }
 
-  for area, time in times { waits[area] = min(waits[area], time) }
+  for area, time in times {
+    backup_waits[area] = min(backup_waits[area], max(waits[area], time))
+    waits[area] = min(waits[area], time)
+  }
 }
 
-fn most_helpful_site(scorer: Scorer, sites: [Int], waits: [Time]) -> Int {
+fn most_helpful_site(scorer: Scorer, sites: [Int], waits: [Time], backup_waits: [Time]) -> Int {
   spec region = scorer.region
 
-  proved require sites.size < region.site_count and are_waits(waits, region, sites)
+  proved require sites.size < region.site_count and are_waits(waits, backup_waits, region, sites)
   claim 0 <= result < region.site_count and method.helps_most(region, sites, result)
 
   var best_site: Int? = none, best_score = 0
@@ -137,13 +148,7 @@ fn most_helpful_site(scorer: Scorer, sites: [Int], waits: [Time]) -> Int {
     }
 
     if sites.has(site) { continue }
-    score = score_with(scorer, waits, site)
-    prove score == region.score(sites + [site]) by {
-      prove every area in 0..waits.size {
-        region.wait(sites + [site], area) == min(region.time(site, area), Int(waits[area]))
-      }
-    }
-
+    score = score_with(scorer, sites, waits, backup_waits, site)
     if best_site is none or score < best_score { (best_site, best_score) = (site, score) }
   }
 
@@ -157,14 +162,28 @@ fn most_helpful_site(scorer: Scorer, sites: [Int], waits: [Time]) -> Int {
   best_site else never
 }
 
-// Returns the score if a van at `site` joins the vans that give these waits.
-fn score_with(scorer: Scorer, waits: [Time], site: Int) -> Int {
-  proved require 0 <= site < scorer.region.site_count and waits.size == scorer.region.callouts.size
-  claim result == range_list(0, waits.size)
-    .sum(area => scorer.region.cost(area, min(scorer.region.time(site, area), Int(waits[area]))))
+// Returns the score if a van at `site` joins the others.
+fn score_with(scorer: Scorer, sites: [Int], waits: [Time], backup_waits: [Time], site: Int) -> Int {
+  spec region = scorer.region
 
-  var score = 0
-  for area, time in scorer.times_from(site) { score += scorer.cost(area, min(time, waits[area])) }
+  proved require 0 <= site < region.site_count and are_waits(waits, backup_waits, region, sites)
+  claim result == region.score(sites + [site])
 
-  score
+  var first = 0
+  for area, time in scorer.times_from(site) {
+    invariant first == region.subtotal(sites + [site], area)
+
+    first += scorer.cost(area, min(time, waits[area]))
+  }
+
+  if scorer.region.busy_share == 0 { return first }
+
+  var backup = 0
+  for area, time in scorer.times_from(site) {
+    invariant backup == region.backup_subtotal(sites + [site], area)
+
+    backup += scorer.cost(area, min(backup_waits[area], max(waits[area], time)))
+  }
+
+  scorer.blend(first, backup)
 }

@@ -30,3 +30,10 @@ test "the first plan matches the plain version" (seed: u32) {
   current = sample.random_sites(rng.below(sample.site_count + 2), edit rng)
   expect start(sample, van_count, pinned, current) == sample.greedy(van_count, pinned, current)
 }
+
+test "sites whose scores round to the same number tie" {
+  // With site 0, site 1 scores 2.7 and site 2 scores 2.6.
+  sample = Sample { ..road([2, 9, 8], areas: [0], callouts: [1]), busy_share: 10 }
+  expect start(sample, 2, pinned: [0], current: []) == [0, 1]
+  expect start(sample, 2, pinned: [0], current: [0, 2, 1]) == [0, 1]
+}

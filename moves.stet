@@ -1,24 +1,94 @@
-// Scores the plans that are one move away, from each area's nearest two vans alone.
+// Scores the plans that are one move away, from each area's nearest few vans alone.
 
+import ./backups { Backups }
 import ./cover { Cover }
 import ./region { Region }
 import ./scorer { Scorer }
+
+// What each van's leaving would cost. It's worked out once for a plan, and serves for every move.
+pub data Departures {
+  // For each van, the first vans' total without it.
+  firsts: List<Int>,
+  // This is none if there's no busy share, so that the search spends no time on backups.
+  backups: Backups?,
+}
+
+pub spec fn Departures.are_right(self, region: Region, sites: [Int], covers: [Cover]) -> Bool {
+  @firsts.size == sites.size
+    and (every van, total in @firsts { total == region.subtotal(sites.without(van), covers.size) })
+    and match @backups {
+      some(backups) => backups.are_right(region, sites, covers)
+      none => region.busy_share == 0
+    }
+}
+
+pub fn Departures.new(scorer: Scorer, sites: [Int], covers: [Cover]) -> Departures {
+  proved require scorer.region.has_sites(sites) and cover.all_right(covers, scorer.region, sites)
+  claim result.are_right(scorer.region, sites, covers)
+
+  Departures {
+    firsts: firsts_without(scorer, sites, covers),
+    backups: if scorer.region.busy_share == 0 { none } else { Backups(scorer, sites, covers) },
+  }
+}
 
 // Returns, for each van, the score of the sites without that van's.
 pub fn scores_without(scorer: Scorer, sites: [Int], covers: [Cover]) -> List<Int> {
   spec region = scorer.region
 
-  proved require cover.all_right(covers, region, sites)
+  proved require region.has_sites(sites) and cover.all_right(covers, region, sites)
   claim result.size == sites.size
   claim every van, score in result { score == region.score(sites.without(van)) }
 
-  var score = 0, losses = List.filled(sites.size, 0)
+  departures = Departures(scorer, sites, covers)
+  backups = departures.backups else return departures.firsts
+  blend_each(scorer, departures.firsts, backups.totals_without)
+}
+
+// Returns, for each van, the score if it moves to `site`.
+pub fn scores_if_moved(
+  scorer: Scorer,
+  sites: [Int],
+  covers: [Cover],
+  departures: Departures,
+  site: Int,
+) -> List<Int> {
+  spec region = scorer.region
+
+  proved require cover.all_right(covers, region, sites) and 0 <= site < region.site_count
+  proved require departures.are_right(region, sites, covers)
+  claim result.size == sites.size
+  claim every van, score in result { score == region.score(sites.with_item_at(van, site)) }
+
+  firsts = firsts_if_moved(scorer, sites, covers, departures.firsts, site)
+  backups = departures.backups else return firsts
+  blend_each(scorer, firsts, backups.totals_if_moved(scorer, sites, covers, site))
+}
+
+fn blend_each(scorer: Scorer, firsts: [Int], backups: [Int]) -> List<Int> {
+  proved require firsts.size == backups.size
+  proved require every van, first in firsts { first >= 0 and backups[van] >= 0 }
+  claim result.size == firsts.size
+  claim every van, score in result { score == scorer.region.blend(firsts[van], backups[van]) }
+
+  List.filled_by(firsts.size, van => scorer.blend(firsts[van], backups[van]))
+}
+
+// Returns, for each van, the first vans' total without it.
+fn firsts_without(scorer: Scorer, sites: [Int], covers: [Cover]) -> List<Int> {
+  spec region = scorer.region
+
+  proved require cover.all_right(covers, region, sites)
+  claim result.size == sites.size
+  claim every van, total in result { total == region.subtotal(sites.without(van), covers.size) }
+
+  var total = 0, losses = List.filled(sites.size, 0)
   for area, cover in covers {
-    invariant score >= 0 and score <= region.ceiling(area)
+    invariant total >= 0 and total <= region.ceiling(area)
     invariant every van, loss in losses {
       loss >= 0
-        and score + loss == region.subtotal(sites.without(van), area)
-        and score + loss <= region.ceiling(area)
+        and total + loss == region.subtotal(sites.without(van), area)
+        and total + loss <= region.ceiling(area)
     }
 
     prove every van in 0..sites.size {
@@ -28,16 +98,16 @@ pub fn scores_without(scorer: Scorer, sites: [Int], covers: [Cover]) -> List<Int
     }
 
     cost = scorer.cost(area, cover.first.time)
-    score += cost
+    total += cost
     losses[cover.first.van] += scorer.cost(area, cover.backup_time(scorer)) - cost
   }
 
-  losses.map(loss => score + loss)
+  losses.map(loss => total + loss)
 }
 
-// Takes what `scores_without` gave, and returns for each van the score if it moves to `site`. One
-// pass over the areas does for all the vans.
-pub fn scores_if_moved(
+// Takes what `firsts_without` gave, and returns for each van the first vans' total if it moves to
+// `site`. One pass over the areas does for all the vans.
+fn firsts_if_moved(
   scorer: Scorer,
   sites: [Int],
   covers: [Cover],
@@ -48,9 +118,14 @@ pub fn scores_if_moved(
 
   proved require cover.all_right(covers, region, sites) and 0 <= site < region.site_count
   proved require without.size == sites.size
-  proved require every van, score in without { score == region.score(sites.without(van)) }
+  proved require every van, total in without {
+    total == region.subtotal(sites.without(van), covers.size)
+  }
+
   claim result.size == sites.size
-  claim every van, score in result { score == region.score(sites.with_item_at(van, site)) }
+  claim every van, total in result {
+    total == region.subtotal(sites.with_item_at(van, site), covers.size)
+  }
 
   // The new site saves `saving` whichever van moves, and more in the areas that the van has left.
   var saving = 0, regained = List.filled(sites.size, 0)

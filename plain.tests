@@ -50,6 +50,7 @@ pub fn random_sample(edit rng: random.Rng) -> Sample {
     callouts: List.filled_by(area_count, _ => u32([0, 1, 2, 7, 2000][rng.below(5)])),
     target: u32(rng.below(span)),
     penalty: u16([0, 1, 5, 65535][rng.below(4)]),
+    busy_share: [0, 0, 1, 50, 99, rng.below(100)][rng.below(6)],
   }
 }
 
@@ -118,7 +119,11 @@ pub fn Sample.total(self, sites: [Int], rank: Int) -> Int {
   total
 }
 
-pub fn Sample.score(self, sites: [Int]) -> Int { @total(sites, rank: 0) }
+pub fn Sample.score(self, sites: [Int]) -> Int {
+  first = i128(@total(sites, rank: 0))
+  backup = i128(@total(sites, rank: 1))
+  Int(((100 - @busy_share) * first + @busy_share * backup) / 100)
+}
 
 fn Sample.free_sites(self, sites: [Int]) -> List<Int> {
   List.filled_by(@site_count, site => site).filter(site => not sites.has(site))

@@ -53,9 +53,16 @@ pub spec fn Region.cost(self, area: Int, wait: Int) -> Int {
 }
 
 // The weighted response time of some sites. Lower is better.
-pub spec fn Region.score(self, sites: [Int]) -> Int { @subtotal(sites, @callouts.size) }
+pub spec fn Region.score(self, sites: [Int]) -> Int {
+  @blend(@subtotal(sites, @callouts.size), @backup_subtotal(sites, @callouts.size))
+}
 
-// What the first few areas add to the score.
+// Weighs the first vans' total and the backups' by the busy share. Nothing else is rounded.
+pub spec fn Region.blend(self, first: Int, backup: Int) -> Int {
+  ((100 - @busy_share) * first + @busy_share * backup) / 100
+}
+
+// What the first few areas would add to the score if every callout went to its first van.
 pub spec fn Region.subtotal(self, sites: [Int], area_count: Int) -> Int {
   claim result >= 0
 
@@ -96,6 +103,7 @@ pub spec fn Region.is_valid(self) -> Bool {
 
 // Adding sites never makes the score worse, and their order doesn't matter.
 pub proof fn more_sites_never_hurt(region: Region, fewer: [Int], more: [Int]) {
+  require 0 <= region.busy_share <= 99, fewer.all_distinct(site => site)
   require every site in fewer { more.has(site) }
   claim region.score(more) <= region.score(fewer)
 

@@ -61,6 +61,14 @@ pub fn Scorer.cost(self, area: Int, wait: Time) -> Int {
   callout_cost(@region, wait) * @region.callouts[area]
 }
 
+// Returns the score from the first vans' total and the backups'.
+pub fn Scorer.blend(self, first: Int, backup: Int) -> Int {
+  proved require first >= 0 and backup >= 0
+  claim result == @region.blend(first, backup)
+
+  Int((i128(first) * (100 - @region.busy_share) + i128(backup) * @region.busy_share) / 100)
+}
+
 fn callout_cost(region: Region, wait: Time) -> Int {
   overrun = max(Int(wait) - region.target, 0)
   overrun * region.penalty + wait

@@ -9,7 +9,7 @@ import ./method
 import ./positions
 import ./refusal { Refusal }
 import ./region { Region }
-import ./request { Request, without_repeats }
+import ./request { Request, distinct, without_repeats }
 import ./scorer { Scorer }
 import ./swaps { Outcome, no_swap_improves }
 
@@ -41,7 +41,17 @@ export fn place_vans(
   claim if succeeds { cover.all_right(covers, region, sites) }
   claim if succeeds { figures.are_right(region, sites, covers) }
   claim if succeeds { result.score == region.score(sites) }
-  claim if succeeds and request.has_room_for(old sites) { result.score <= region.score(old sites) }
+  claim if succeeds and request.has_room_for(old sites) {
+    result.score <= region.score(distinct(old sites))
+  }
+
+  // Only vans that shared a site, and backed each other up there, can have scored better than that.
+  claim if succeeds
+      and request.has_room_for(old sites)
+      and (region.busy_share == 0 or (old sites).all_distinct(site => site)) {
+    result.score + result.swap_count <= region.score(old sites)
+  }
+
   claim if succeeds {
     result.is_finished == no_swap_improves(region, request.pinned, sites)
   }
@@ -61,7 +71,7 @@ export fn place_vans(
   }
 
   claim if succeeds and request.has_room_for(old sites) {
-    result.score + result.swap_count <= region.score(old sites)
+    result.score + result.swap_count <= region.score(distinct(old sites))
   }
 
   // Each van starts the search at its own site, unless it has lost that.

@@ -74,7 +74,8 @@ test "a placement keeps every rule, from any start" (seed: u32) {
   expect outcome.is_finished == (sample.after_best_swap(pinned, sites) is none)
   expect outcome.is_finished or max_swaps == outcome.swap_count
   if current.size > 0 and Set.of(current + pinned).size <= van_count {
-    expect outcome.score <= sample.score(current)
+    expect outcome.score <= sample.score(Set.of(current).keys())
+    if sample.busy_share == 0 { expect outcome.score <= sample.score(current) }
   }
 
   for site in sites {

@@ -2,7 +2,7 @@
 
 import ./cover { Cover }
 import ./method
-import ./moves
+import ./moves { Departures }
 import ./positions { moved_count, new_count }
 import ./region { Region, more_sites_never_hurt }
 import ./request { Request }
@@ -77,6 +77,7 @@ pub fn improve(scorer: Scorer, request: Request, edit sites: List<Int>) -> Outco
 fn best_swap(scorer: Scorer, pinned: [Int], sites: [Int], covers: [Cover], score: Int) -> Swap? {
   spec region = scorer.region
 
+  proved require region.has_sites(sites)
   proved require cover.all_right(covers, region, sites) and score == region.score(sites)
   claim match result {
     some(swap) => swap.improves(region, pinned, sites)
@@ -84,7 +85,7 @@ fn best_swap(scorer: Scorer, pinned: [Int], sites: [Int], covers: [Cover], score
     none => no_swap_improves(region, pinned, sites)
   }
 
-  without = moves.scores_without(scorer, sites, covers)
+  departures = Departures(scorer, sites, covers)
   var best: Swap? = none
   for site in 0..scorer.region.site_count {
     invariant if best is some(swap) {
@@ -92,7 +93,7 @@ fn best_swap(scorer: Scorer, pinned: [Int], sites: [Int], covers: [Cover], score
     }
 
     if sites.has(site) { continue }
-    for van, moved in moves.scores_if_moved(scorer, sites, covers, without, site) {
+    for van, moved in moves.scores_if_moved(scorer, sites, covers, departures, site) {
       invariant every tried in 0..site {
         sites.has(tried)
           or none_beats(best?.score else score, region, pinned, sites, tried, sites.size)
@@ -146,7 +147,7 @@ pub proof fn order_does_not_matter(
   sites: [Int],
   reordered: [Int],
 ) {
-  require request.is_met_by(region, sites), is_permutation(sites, reordered)
+  require region.is_valid(), request.is_met_by(region, sites), is_permutation(sites, reordered)
   claim request.is_met_by(region, reordered)
   claim region.score(reordered) == region.score(sites)
   claim no_swap_improves(region, request.pinned, reordered)

@@ -51,3 +51,10 @@ test "the search matches the plain version" (seed: u32) {
   max_swaps: Int? = each(none, 0, 1, 2)
   expect search(sample, start, pinned, max_swaps) == sample.search(pinned, start, max_swaps)
 }
+
+test "a busy share draws a second van to a busy town" {
+  sample = road([0, 1, 20], areas: [0, 20], callouts: [10, 1])
+  expect search(sample, [0, 2]) == ([0, 2], Outcome { score: 0, swap_count: 0, is_finished: true })
+  expect search(Sample { ..sample, busy_share: 25 }, [0, 2])
+    == ([0, 1], Outcome { score: 21, swap_count: 1, is_finished: true })
+}

@@ -103,12 +103,15 @@ func TestGoroutinesShareARegion(t *testing.T) {
 func BenchmarkPlaceADozenVans(b *testing.B) {
 	for _, size := range []struct{ sites, areas int }{{300, 1000}, {500, 5000}, {1000, 20000}} {
 		region := county(size.sites, size.areas)
-		b.Run(fmt.Sprintf("%d sites, %d areas", size.sites, size.areas), func(b *testing.B) {
-			for range b.N {
-				if _, err := new(Plan).Place(region, Request{VanCount: 12}); err != nil {
-					b.Fatal(err)
+		for _, region.BusyShare = range []int{0, 25} {
+			name := fmt.Sprintf("%d sites, %d areas, %d%% busy", size.sites, size.areas, region.BusyShare)
+			b.Run(name, func(b *testing.B) {
+				for range b.N {
+					if _, err := new(Plan).Place(region, Request{VanCount: 12}); err != nil {
+						b.Fatal(err)
+					}
 				}
-			}
-		})
+			})
+		}
 	}
 }

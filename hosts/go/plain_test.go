@@ -6,20 +6,38 @@ package standby
 import (
 	"cmp"
 	"math"
+	"math/bits"
 	"math/rand"
 	"slices"
 	"testing"
 )
 
-func plainScore(region Region, sites []int) (score int64) {
-	for area, callouts := range region.Callouts {
-		wait := int64(math.MaxInt64)
-		for _, site := range sites {
-			wait = min(wait, int64(region.Times[site*len(region.Callouts)+area]))
-		}
-		score += int64(callouts) * (wait + int64(region.Penalty)*max(wait-int64(region.Target), 0))
+func plainScore(region Region, sites []int) int64 {
+	cost := func(wait uint32) uint64 {
+		return uint64(wait) + uint64(region.Penalty)*uint64(max(wait, region.Target)-region.Target)
 	}
-	return score
+	busy, slowest := uint64(region.BusyShare), uint32(math.MaxUint32)
+	if len(sites) == 1 {
+		slowest = slices.Max(region.Times)
+	}
+
+	// The total has 128 bits until it's divided.
+	var high, low uint64
+	for area, callouts := range region.Callouts {
+		first, backup := slowest, slowest
+		for _, site := range sites {
+			if time := region.Times[site*len(region.Callouts)+area]; time < first {
+				first, backup = time, first
+			} else if time < backup {
+				backup = time
+			}
+		}
+		areaHigh, areaLow := bits.Mul64(uint64(callouts), (100-busy)*cost(first)+busy*cost(backup))
+		sum, carry := bits.Add64(low, areaLow, 0)
+		high, low = high+areaHigh+carry, sum
+	}
+	score, _ := bits.Div64(high, low, 100)
+	return int64(score)
 }
 
 func plainCover(region Region, sites []int, area int) Cover {
@@ -196,11 +214,13 @@ func TestAssessMatchesThePlainVersion(t *testing.T) {
 		region := randomRegion(random)
 		sites := randomSites(random, region, 1+random.Intn(14))
 
-		plan := Plan{Sites: slices.Clone(sites)}
-		expectEqual(t, plan.Assess(region), nil)
-		expectEqual(t, plan, plainPlan(region, sites))
-		if t.Failed() {
-			t.Fatalf("seed %d: %+v, sites %v", seed, region, sites)
+		for _, region.BusyShare = range []int{0, 1 + random.Intn(99)} {
+			plan := Plan{Sites: slices.Clone(sites)}
+			expectEqual(t, plan.Assess(region), nil)
+			expectEqual(t, plan, plainPlan(region, sites))
+			if t.Failed() {
+				t.Fatalf("seed %d: %+v, sites %v", seed, region, sites)
+			}
 		}
 	}
 }
@@ -236,11 +256,13 @@ func TestPlaceMatchesThePlainVersion(t *testing.T) {
 		pinned := randomSites(random, region, random.Intn(1+random.Intn(vanCount+1)))
 		current := randomSites(random, region, random.Intn(2*vanCount+2))
 
-		for _, limit := range []*int{nil, &zero, &one, &two} {
-			expectPlainPlacement(t, region, Request{vanCount, pinned, limit}, current)
-		}
-		if t.Failed() {
-			t.Fatalf("seed %d: %+v, %d vans, pinned %v, current %v", seed, region, vanCount, pinned, current)
+		for _, region.BusyShare = range []int{0, 1 + random.Intn(99)} {
+			for _, limit := range []*int{nil, &zero, &one, &two} {
+				expectPlainPlacement(t, region, Request{vanCount, pinned, limit}, current)
+			}
+			if t.Failed() {
+				t.Fatalf("seed %d: %+v, %d vans, pinned %v, current %v", seed, region, vanCount, pinned, current)
+			}
 		}
 	}
 }

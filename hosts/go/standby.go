@@ -46,7 +46,8 @@ type Plan struct {
 	Sites []int
 	// Cover[area] says which vans serve that area.
 	Cover []Cover
-	// Score is the weighted response time. Lower is better.
+	// Score is the weighted response time, with BusyShare percent of it from the backups. Lower is
+	// better.
 	Score int64
 	// Workloads[van] is that van's expected callouts. They add up to the region's.
 	Workloads []int64
@@ -97,8 +98,9 @@ var (
 // copy of it that was made earlier still has the old plan. If Place returns an error, the plan is
 // unchanged.
 //
-// The score can only get worse if there are too few vans for the current sites and the pins
-// together. A smaller fleet loses its last vans.
+// With vans enough for the current sites and the pins together, the score is no worse than that of
+// those sites, each counted once. Vans that share a site are parted, even if they scored better
+// as each other's backup. A smaller fleet loses its last vans.
 func (plan *Plan) Place(region Region, request Request) (Outcome, error) {
 	placed, outcome, err := placeVans(region, request, plan.Sites)
 	if err == nil {
