@@ -55,6 +55,12 @@ func TestAFullSizeReplanMatchesThePlainVersion(t *testing.T) {
 	expectPlainPlacement(t, county(300, 1000), Request{VanCount: 12, Pinned: []int{7, 299}}, current)
 }
 
+func TestAFullSizeBusyPlanMatchesThePlainVersion(t *testing.T) {
+	region := county(300, 1000)
+	region.BusyShare = 25
+	expectPlainPlacement(t, region, Request{VanCount: 12, Pinned: []int{7}}, nil)
+}
+
 func TestALimitedSearchCarriesOn(t *testing.T) {
 	region, one := county(100, 300), 1
 	plan := Plan{Sites: []int{0, 1, 2, 3, 4, 5}}
@@ -72,7 +78,14 @@ func TestALimitedSearchCarriesOn(t *testing.T) {
 }
 
 func TestGoroutinesShareARegion(t *testing.T) {
-	region := county(100, 300)
+	for _, busyShare := range []int{0, 25} {
+		region := county(100, 300)
+		region.BusyShare = busyShare
+		expectGoroutinesShare(t, region)
+	}
+}
+
+func expectGoroutinesShare(t *testing.T, region Region) {
 	place := func(vanCount int) (plan Plan) {
 		_, err := plan.Place(region, Request{VanCount: vanCount})
 		expectEqual(t, err, nil)

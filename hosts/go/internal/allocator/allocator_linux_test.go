@@ -23,7 +23,9 @@ func largeRegion() standby.Region {
 
 // Memory runs out at each allocation in turn, until there's enough for the call to succeed.
 func expectCleanFailures(t *testing.T, call func(*standby.Plan) error) {
-	start := func() standby.Plan { return standby.Plan{Sites: []int{2, 1, 0}, Score: 7} }
+	start := func() standby.Plan {
+		return standby.Plan{Sites: []int{2, 1, 0}, Score: 7, Workloads: []int64{4, 5, 6}, LateCallouts: 8}
+	}
 	answer := start()
 	if err := call(&answer); err != nil {
 		t.Fatal(err)
@@ -53,11 +55,13 @@ func expectCleanFailures(t *testing.T, call func(*standby.Plan) error) {
 
 func TestPlaceSurvivesRunningOutOfMemory(t *testing.T) {
 	region := largeRegion()
-	for _, vanCount := range []int{2, 3, 4} {
-		expectCleanFailures(t, func(plan *standby.Plan) error {
-			_, err := plan.Place(region, standby.Request{VanCount: vanCount})
-			return err
-		})
+	for _, region.BusyShare = range []int{0, 25} {
+		for _, vanCount := range []int{2, 3, 4} {
+			expectCleanFailures(t, func(plan *standby.Plan) error {
+				_, err := plan.Place(region, standby.Request{VanCount: vanCount})
+				return err
+			})
+		}
 	}
 }
 
