@@ -1,5 +1,5 @@
-// Totals what the backups would cost in the plans that are one move away. When a van leaves, an
-// area's third-nearest van may become its backup, so this needs more than the covers.
+// Scores the plans that are one move away when there's a busy share. If a van leaves, an area's
+// third-nearest van may become its backup, so this needs more than the covers.
 
 import ./cover { Cover }
 import ./region { Region, Time }
@@ -52,40 +52,72 @@ pub fn Backups.new(scorer: Scorer, sites: [Int], covers: [Cover]) -> Backups {
   Backups { third_times, totals_without: losses.map(loss => total + loss) }
 }
 
-// Returns, for each van, the backups' total if it moves to `site`.
-pub fn Backups.totals_if_moved(
+// Takes the first vans' total without each van, and returns for each van the score if it moves to
+// `site`. The first vans and the backups share one pass over the areas, which is much quicker.
+pub fn Backups.scores_if_moved(
   self,
   scorer: Scorer,
   sites: [Int],
   covers: [Cover],
+  firsts: [Int],
   site: Int,
 ) -> List<Int> {
   spec region = scorer.region
 
   proved require cover.all_right(covers, region, sites) and 0 <= site < region.site_count
-  proved require @are_right(region, sites, covers)
-  claim result.size == sites.size
-  claim every van, total in result {
-    total == region.backup_subtotal(sites.with_item_at(van, site), covers.size)
+  proved require @are_right(region, sites, covers) and firsts.size == sites.size
+  proved require every van, total in firsts {
+    total == region.subtotal(sites.without(van), covers.size)
   }
 
-  // The new site saves `saving` whichever van moves, but for a difference in that van's own areas.
-  var saving = 0, differences = List.filled(sites.size, 0)
-  for area, time in scorer.times_from(site) {
-    third = @third_times[area]
-    if time >= third { continue }
+  claim result.size == sites.size
+  claim every van, score in result { score == region.score(sites.with_item_at(van, site)) }
+
+  // The new site saves the same whichever van moves, but for a difference in that van's own areas.
+  var first_saving = 0, first_differences = List.filled(sites.size, 0)
+  var backup_saving = 0, backup_differences = List.filled(sites.size, 0)
+  times = scorer.times_from(site)
+  for area in areas_within(times, @third_times) {
+    time = times[area]
     cover = covers[area]
+    first = cover.first.time
     backup = cover.backup_time(scorer)
 
-    // These are the savings from the third time down to the backup's, and from there down.
-    far = scorer.cost(area, third) - scorer.cost(area, max(time, backup))
-    near = scorer.cost(area, backup) - scorer.cost(area, min(max(time, cover.first.time), backup))
-    saving += near
-    differences[cover.first.van] += far - near
-    if cover.backup is some(second) { differences[second.van] += far }
+    // The site's saving has a part below the first van's time, below the backup's and above that.
+    near = scorer.cost(area, first) - scorer.cost(area, min(time, first))
+    middle = scorer.cost(area, backup) - scorer.cost(area, min(max(time, first), backup))
+    far = scorer.cost(area, @third_times[area]) - scorer.cost(area, max(time, backup))
+
+    first_saving += near
+    first_differences[cover.first.van] += middle
+    backup_saving += middle
+    backup_differences[cover.first.van] += far - middle
+    if cover.backup is some(second) { backup_differences[second.van] += far }
   }
 
-  List.filled_by(sites.size, van => @totals_without[van] - (saving + differences[van]))
+  List.filled_by(
+    sites.size,
+    van => scorer.blend(
+      firsts[van] - (first_saving + first_differences[van]),
+      @totals_without[van] - (backup_saving + backup_differences[van]),
+    ),
+  )
+}
+
+// Returns the areas whose times are under their limits. Which those are is too hard for a
+// processor to predict, so this has no branch, and that makes a search about a third quicker.
+fn areas_within(times: [Time], limits: [Time]) -> List<Int> {
+  require times.size == limits.size
+  claim result == range_list(0, times.size).filter(area => times[area] < limits[area])
+
+  var areas = List.filled(times.size, 0), count = 0
+  for area, time in times {
+    areas[count] = area
+    count += Int(time < limits[area])
+  }
+
+  areas.truncate(count)
+  areas
 }
 
 fn third_time(scorer: Scorer, sites: [Int], area: Int, cover: Cover) -> Time {

@@ -1,5 +1,5 @@
 import random
-import ./plain { random_sample, road }
+import ./plain { Sample, random_sample, road }
 
 test "the third van becomes the backup when either of the nearest two leaves" {
   sample = road([1, 2, 5, 9], areas: [0], callouts: [10])
@@ -13,18 +13,19 @@ test "the slowest time stands in for a backup that has left" {
   expect Backups(Scorer(sample.region()), [0, 1], sample.covers([0, 1])).totals_without == [90, 90]
 }
 
-test "the totals after each move match the plain version" (seed: u32) {
+test "the scores after each move match the plain version" (seed: u32) {
   var rng = random.new(seed)
-  sample = random_sample(edit rng)
+  sample = Sample { ..random_sample(edit rng), busy_share: 1 + rng.below(99) }
   sites = sample.random_sites(1 + rng.below(6), edit rng)
   site = rng.below(sample.site_count)
 
   scorer = Scorer(sample.region())
   covers = sample.covers(sites)
   backups = Backups(scorer, sites, covers)
-  for van, total in backups.totals_if_moved(scorer, sites, covers, site) {
-    others = sites[..van] + sites[van + 1..]
-    expect backups.totals_without[van] == sample.total(others, rank: 1)
-    expect total == sample.total(others + [site], rank: 1)
+  others = List.filled_by(sites.size, van => sites[..van] + sites[van + 1..])
+  firsts = others.map(rest => sample.total(rest, rank: 0))
+  for van, score in backups.scores_if_moved(scorer, sites, covers, firsts, site) {
+    expect backups.totals_without[van] == sample.total(others[van], rank: 1)
+    expect score == sample.score(others[van] + [site])
   }
 }

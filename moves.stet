@@ -42,7 +42,10 @@ pub fn scores_without(scorer: Scorer, sites: [Int], covers: [Cover]) -> List<Int
 
   departures = Departures(scorer, sites, covers)
   backups = departures.backups else return departures.firsts
-  blend_each(scorer, departures.firsts, backups.totals_without)
+  List.filled_by(
+    sites.size,
+    van => scorer.blend(departures.firsts[van], backups.totals_without[van]),
+  )
 }
 
 // Returns, for each van, the score if it moves to `site`.
@@ -60,18 +63,10 @@ pub fn scores_if_moved(
   claim result.size == sites.size
   claim every van, score in result { score == region.score(sites.with_item_at(van, site)) }
 
-  firsts = firsts_if_moved(scorer, sites, covers, departures.firsts, site)
-  backups = departures.backups else return firsts
-  blend_each(scorer, firsts, backups.totals_if_moved(scorer, sites, covers, site))
-}
-
-fn blend_each(scorer: Scorer, firsts: [Int], backups: [Int]) -> List<Int> {
-  proved require firsts.size == backups.size
-  proved require every van, first in firsts { first >= 0 and backups[van] >= 0 }
-  claim result.size == firsts.size
-  claim every van, score in result { score == scorer.region.blend(firsts[van], backups[van]) }
-
-  List.filled_by(firsts.size, van => scorer.blend(firsts[van], backups[van]))
+  match departures.backups {
+    some(backups) => backups.scores_if_moved(scorer, sites, covers, departures.firsts, site)
+    none => firsts_if_moved(scorer, sites, covers, departures.firsts, site)
+  }
 }
 
 // Returns, for each van, the first vans' total without it.

@@ -116,7 +116,7 @@ func expectGoroutinesShare(t *testing.T, region Region) {
 func BenchmarkPlaceADozenVans(b *testing.B) {
 	for _, size := range []struct{ sites, areas int }{{300, 1000}, {500, 5000}, {1000, 20000}} {
 		region := county(size.sites, size.areas)
-		for _, region.BusyShare = range []int{0, 25} {
+		for _, region.BusyShare = range []int{0, 25, 99} {
 			name := fmt.Sprintf("%d sites, %d areas, %d%% busy", size.sites, size.areas, region.BusyShare)
 			b.Run(name, func(b *testing.B) {
 				for range b.N {
