@@ -1,4 +1,5 @@
-// The demo replans four vans in an invented county, and shows where cover is still weak.
+// The demo replans four vans in an invented county, with and without a busy share. It shows each
+// van's workload, the late callouts and where cover is still weak.
 package main
 
 import (
@@ -30,6 +31,9 @@ var towns = []struct {
 // The depot is in Ashby, and always has a van.
 const depot = 0
 
+// In the county's dispatch records, this percentage of callouts found their nearest van out.
+const busyShare = 30
+
 var warnings = map[standby.Strength]string{
 	standby.Late:   "  no van in time",
 	standby.Single: "  no backup in time",
@@ -50,6 +54,22 @@ func county() standby.Region {
 
 func main() {
 	region := county()
+	fmt.Println("== If the nearest van is always free")
+	unaware := replan(region)
+
+	region.BusyShare = busyShare
+	fmt.Printf("\n== If it's out for %d%% of callouts\n", busyShare)
+	replan(region)
+
+	if err := unaware.Assess(region); err != nil {
+		log.Fatal(err)
+	}
+	fmt.Printf("\nAt this share the first plan scores %d, with %d late callouts.\n",
+		unaware.Score, unaware.LateCallouts)
+}
+
+// replan prints where the vans should move to from their current sites.
+func replan(region standby.Region) standby.Plan {
 	current := standby.Plan{Sites: []int{depot, 1, 2, 3}}
 	if err := current.Assess(region); err != nil {
 		log.Fatal(err)
@@ -61,13 +81,15 @@ func main() {
 		log.Fatal(err)
 	}
 
-	fmt.Printf("%d swaps took the score from %d to %d.\n\n", outcome.SwapCount, current.Score, plan.Score)
+	fmt.Printf("%d swaps took the score from %d to %d.\n", outcome.SwapCount, current.Score, plan.Score)
+	fmt.Printf("Late callouts go from %d to %d.\n\n", current.LateCallouts, plan.LateCallouts)
 	for van, site := range plan.Sites {
 		if from := current.Sites[van]; from == site {
-			fmt.Printf("Van %d stays in %s\n", van, towns[site].name)
+			fmt.Printf("Van %d stays in %s", van, towns[site].name)
 		} else {
-			fmt.Printf("Van %d moves from %s to %s\n", van, towns[from].name, towns[site].name)
+			fmt.Printf("Van %d moves from %s to %s", van, towns[from].name, towns[site].name)
 		}
+		fmt.Printf(", and expects %d callouts\n", plan.Workloads[van])
 	}
 
 	fmt.Println("\nArea     First          Backup")
@@ -75,6 +97,7 @@ func main() {
 		fmt.Printf("%-8s %s  %s%s\n",
 			towns[area].name, describe(&cover.First), describe(cover.Backup), warnings[cover.Strength])
 	}
+	return plan
 }
 
 func describe(responder *standby.Responder) string {
