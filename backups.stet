@@ -1,8 +1,10 @@
 // Scores the plans that are one move away when there's a busy share. If a van leaves, an area's
 // third-nearest van may become its backup, so this needs more than the covers.
 
-import ./cover { Cover }
-import ./region { Region, Time }
+part proofs/backups
+
+import ./cover { Cover, gives_both_waits }
+import ./region { Region, Time, any_van_can_come_last }
 import ./scorer { Scorer }
 
 pub data Backups {
@@ -42,6 +44,21 @@ pub fn Backups.new(scorer: Scorer, sites: [Int], covers: [Cover]) -> Backups {
   third_times = List.filled_by(covers.size, area => third_time(scorer, sites, area, covers[area]))
   var total = 0, losses = List.filled(sites.size, 0)
   for area, cover in covers {
+    invariant total >= 0 and total <= region.ceiling(area)
+    invariant every van, loss in losses {
+      loss >= 0
+        and total + loss == region.backup_subtotal(sites.without(van), area)
+        and total + loss <= region.ceiling(area)
+    }
+
+    prove every van in 0..sites.size {
+      region.backup_wait(sites.without(van), area)
+        == if cover.names(van) { third_times[area] } else { cover.backup_time(scorer) }
+    } by {
+      third_takes_over(scorer, sites, area, cover, third_times[area], van)
+    }
+
+    prove cover.backup_time(scorer) <= third_times[area]
     backup = scorer.cost(area, cover.backup_time(scorer))
     loss = scorer.cost(area, third_times[area]) - backup
     total += backup
@@ -77,7 +94,28 @@ pub fn Backups.scores_if_moved(
   var first_saving = 0, first_differences = List.filled(sites.size, 0)
   var backup_saving = 0, backup_differences = List.filled(sites.size, 0)
   times = scorer.times_from(site)
-  for area in areas_within(times, @third_times) {
+  areas = areas_within(times, @third_times)
+  for done, area in areas {
+    invariant 0 <= first_saving <= ceiling_of(region, areas[..done])
+    invariant 0 <= backup_saving <= ceiling_of(region, areas[..done])
+    invariant every van, difference in first_differences {
+      first_saving + difference == areas[..done].sum(at => first_gain(region, sites, van, site, at))
+        and 0 <= first_saving + difference <= ceiling_of(region, areas[..done])
+    }
+
+    invariant every van, difference in backup_differences {
+      backup_saving + difference
+          == areas[..done].sum(at => backup_gain(region, sites, van, site, at))
+        and 0 <= backup_saving + difference <= ceiling_of(region, areas[..done])
+    }
+
+    prove 0 <= area < covers.size and times[area] < @third_times[area]
+    prove ceiling_of(region, areas[..done]) + region.cost(area, scorer.slowest)
+        == ceiling_of(region, areas[..done + 1])
+        <= Int.max_value() by {
+      some_areas_fit(scorer, times, @third_times, areas, done + 1)
+    }
+
     time = times[area]
     cover = covers[area]
     first = cover.first.time
@@ -87,12 +125,40 @@ pub fn Backups.scores_if_moved(
     near = scorer.cost(area, first) - scorer.cost(area, min(time, first))
     middle = scorer.cost(area, backup) - scorer.cost(area, min(max(time, first), backup))
     far = scorer.cost(area, @third_times[area]) - scorer.cost(area, max(time, backup))
+    prove first <= backup <= @third_times[area] <= scorer.slowest
+    prove near >= 0
+      and middle >= 0
+      and far >= 0
+      and near + middle + far <= region.cost(area, scorer.slowest)
+    prove every van in 0..sites.size {
+      first_gain(region, sites, van, site, area)
+          == near + (if van == cover.first.van { middle } else { 0 })
+        and backup_gain(region, sites, van, site, area)
+          == (if van == cover.first.van {
+            far
+          } else if cover.names(van) {
+            middle + far
+          } else {
+            middle
+          })
+    } by {
+      waits_after_move(scorer, sites, area, cover, @third_times[area], van, site)
+    }
 
     first_saving += near
     first_differences[cover.first.van] += middle
     backup_saving += middle
     backup_differences[cover.first.van] += far - middle
     if cover.backup is some(second) { backup_differences[second.van] += far }
+  }
+
+  prove every van in 0..sites.size {
+    firsts[van] - (first_saving + first_differences[van])
+        == region.subtotal(sites.with_item_at(van, site), covers.size)
+      and @totals_without[van] - (backup_saving + backup_differences[van])
+        == region.backup_subtotal(sites.with_item_at(van, site), covers.size)
+  } by {
+    other_areas_gain_nothing(scorer, sites, covers, times, @third_times, areas, van, site)
   }
 
   List.filled_by(
@@ -108,7 +174,7 @@ pub fn Backups.scores_if_moved(
 // processor to predict, so this has no branch, and that makes a search about a third quicker.
 fn areas_within(times: [Time], limits: [Time]) -> List<Int> {
   require times.size == limits.size
-  claim result == range_list(0, times.size).filter(area => times[area] < limits[area])
+  claim are_within(result, times, limits)
 
   var areas = List.filled(times.size, 0), count = 0
   for area, time in times {
@@ -134,4 +200,9 @@ fn third_time(scorer: Scorer, sites: [Int], area: Int, cover: Cover) -> Time {
   }
 
   third
+}
+
+spec fn are_within(areas: [Int], times: [Time], limits: [Time]) -> Bool {
+  times.size == limits.size
+    and areas == range_list(0, times.size).filter(area => times[area] < limits[area])
 }

@@ -90,6 +90,7 @@ pub fn assign(scorer: Scorer, sites: [Int], edit covers: [Cover]) -> Int {
     invariant backup == region.backup_subtotal(sites, area)
 
     cover = cover_of(scorer, sites, area)
+    proof gives_both_waits(scorer, sites, area, cover)
     covers[area] = cover
     first += scorer.cost(area, cover.first.time)
     backup += scorer.cost(area, cover.backup_time(scorer))
@@ -125,4 +126,11 @@ fn cover_of(scorer: Scorer, sites: [Int], area: Int) -> Cover {
 fn strength_of(first: Responder, backup: Responder?, target: Time) -> Strength {
   if first.time > target { return :late }
   if backup is some(second) and second.time <= target { :backed_up } else { :single }
+}
+
+// The times in a cover are the two that the score uses.
+pub proof fn gives_both_waits(scorer: Scorer, sites: [Int], area: Int, cover: Cover) {
+  require cover.is_right(scorer.region, sites, area)
+  claim scorer.region.wait(sites, area) == cover.first.time
+  claim scorer.region.backup_wait(sites, area) == cover.backup_time(scorer)
 }

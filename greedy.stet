@@ -23,6 +23,12 @@ pub fn starting_sites(scorer: Scorer, request: Request, current: [Int]) -> List<
     more_sites_never_hurt(region, distinct(current), result)
   }
 
+  claim if request.has_room_for(current) {
+    region.score(result) <= region.score(distinct(current + request.pinned))
+  } by {
+    more_sites_never_hurt(region, distinct(current + request.pinned), result)
+  }
+
   var sites = without_repeats(current + request.pinned)
   prove every site in current { sites.has(site) }
   prove if request.allows(region, current) { sites == current } by {

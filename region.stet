@@ -42,6 +42,19 @@ pub spec fn Region.wait(self, sites: [Int], area: Int) -> Int {
 pub spec fn Region.backup_wait(self, sites: [Int], area: Int) -> Int {
   claim @wait(sites, area) <= result <= @slowest()
 
+  // At most one van is nearer than this, and two are as near.
+  claim every van, site in sites {
+    every other in 0..van { result <= max(@time(site, area), @time(sites[other], area)) }
+  }
+
+  claim if sites.size < 2 {
+    result == @slowest()
+  } else {
+    any van, site in sites {
+      any other in 0..van { result == max(@time(site, area), @time(sites[other], area)) }
+    }
+  }
+
   last = sites.last() else return @slowest()
   earlier = sites[..sites.size - 1]
   min(@backup_wait(earlier, area), max(@wait(earlier, area), @time(last, area)))
@@ -54,6 +67,8 @@ pub spec fn Region.cost(self, area: Int, wait: Int) -> Int {
 
 // The weighted response time of some sites. Lower is better.
 pub spec fn Region.score(self, sites: [Int]) -> Int {
+  opaque
+
   @blend(@subtotal(sites, @callouts.size), @backup_subtotal(sites, @callouts.size))
 }
 
@@ -107,7 +122,52 @@ pub proof fn more_sites_never_hurt(region: Region, fewer: [Int], more: [Int]) {
   require every site in fewer { more.has(site) }
   claim region.score(more) <= region.score(fewer)
 
+  spec area_count = region.callouts.size
+  prove region.subtotal(more, area_count) <= region.subtotal(fewer, area_count) by {
+    prove every area in 0..area_count {
+      region.cost(area, region.wait(more, area)) <= region.cost(area, region.wait(fewer, area))
+    }
+  }
+
+  prove region.backup_subtotal(more, area_count) <= region.backup_subtotal(fewer, area_count) by {
+    prove every area in 0..area_count {
+      region.cost(area, region.backup_wait(more, area))
+        <= region.cost(area, region.backup_wait(fewer, area))
+    } by {
+      more_sites_bring_backup_nearer(region, fewer, more, area)
+    }
+  }
+}
+
+// With no busy share, a second van at a site adds nothing.
+pub proof fn sharing_needs_a_busy_share(region: Region, sites: [Int], others: [Int]) {
+  require region.busy_share == 0
+  require every site in sites { others.has(site) }
+  claim region.score(others) <= region.score(sites)
+
   prove every area in 0..region.callouts.size {
-    region.cost(area, region.wait(more, area)) <= region.cost(area, region.wait(fewer, area))
+    region.cost(area, region.wait(others, area)) <= region.cost(area, region.wait(sites, area))
+  }
+}
+
+proof fn more_sites_bring_backup_nearer(region: Region, fewer: [Int], more: [Int], area: Int) {
+  require fewer.all_distinct(site => site), every site in fewer { more.has(site) }
+  claim region.backup_wait(more, area) <= region.backup_wait(fewer, area)
+}
+
+// A backup's wait can be built up from the others' and one van's time, wherever that van is listed.
+pub proof fn any_van_can_come_last(region: Region, sites: [Int], area: Int, van: Int) {
+  require 0 <= van < sites.size
+  claim region.wait(sites, area)
+    == min(region.wait(sites.without(van), area), region.time(sites[van], area))
+  claim region.backup_wait(sites, area) == min(
+    region.backup_wait(sites.without(van), area),
+    max(region.wait(sites.without(van), area), region.time(sites[van], area)),
+  )
+
+  if van < sites.size - 1 {
+    earlier = sites[..sites.size - 1]
+    any_van_can_come_last(region, earlier, area, van)
+    prove sites.without(van)[..sites.size - 2] == earlier.without(van)
   }
 }

@@ -8,8 +8,8 @@ import ./greedy
 import ./method
 import ./positions
 import ./refusal { Refusal }
-import ./region { Region }
-import ./request { Request, distinct, without_repeats }
+import ./region { Region, sharing_needs_a_busy_share }
+import ./request { Request, distinct, repeats_add_nothing, without_repeats }
 import ./scorer { Scorer }
 import ./swaps { Outcome, no_swap_improves }
 
@@ -43,6 +43,7 @@ export fn place_vans(
   claim if succeeds { result.score == region.score(sites) }
   claim if succeeds and request.has_room_for(old sites) {
     result.score <= region.score(distinct(old sites))
+      and result.score <= region.score(distinct(old sites + request.pinned))
   }
 
   // Only vans that shared a site, and backed each other up there, can have scored better than that.
@@ -102,20 +103,31 @@ export fn place_vans(
   check_request(region, request)
   check_sites(region, sites)
 
+  prove if region.busy_share == 0 or sites.all_distinct(site => site) {
+    region.score(distinct(sites)) <= region.score(sites)
+  } by {
+    if region.busy_share == 0 {
+      sharing_needs_a_busy_share(region, sites, distinct(sites))
+    } else {
+      repeats_add_nothing(sites, [])
+    }
+  }
+
   var chosen = greedy.starting_sites(scorer, request, sites)
 
   // A swap moves the van at that position, so the sites have to be in the vans' order first.
   spec first_sites = chosen
   positions.keep(sites, edit chosen)
   proof swaps.order_does_not_matter(region, request, first_sites, chosen)
+  spec known = sites + request.pinned
+  prove positions.new_count(known, chosen) == positions.new_count(known, first_sites)
+  prove positions.new_count(known, chosen) <= request.spare_vans(sites)
   outcome = swaps.improve(scorer, request, edit chosen)
 
   // A swap may have gone to a site that another van had left, and then that van can stay.
   spec unordered = chosen
   positions.keep(sites, edit chosen)
   proof swaps.order_does_not_matter(region, request, unordered, chosen)
-
-  spec known = sites + request.pinned
 
   // A new site came either from the first plan or from a swap.
   prove positions.new_count(known, unordered) <= request.spare_vans(sites) + outcome.swap_count

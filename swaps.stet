@@ -156,6 +156,7 @@ pub proof fn order_does_not_matter(
   prove every site in reordered { sites.has(site) }
 
   more_sites_never_hurt(region, sites, reordered)
+  more_sites_never_hurt(region, reordered, sites)
   if no_swap_improves(region, request.pinned, sites) {
     stays_finished(region, request.pinned, sites, reordered)
   }
@@ -167,6 +168,7 @@ pub proof fn order_does_not_matter(
 }
 
 proof fn stays_finished(region: Region, pinned: [Int], sites: [Int], reordered: [Int]) {
+  require region.is_valid()
   require no_swap_improves(region, pinned, sites), region.score(sites) == region.score(reordered)
   require reordered.all_distinct(site => site), every site in reordered { sites.has(site) }
   require every site in sites { reordered.has(site) }
@@ -175,9 +177,31 @@ proof fn stays_finished(region: Region, pinned: [Int], sites: [Int], reordered: 
   // Each swap in one order has a twin in the other, which gives up the same site.
   prove every site in 0..region.site_count {
     every van in 0..reordered.size {
-      sites.find(reordered[van]) is some(twin)
-        and region.score(sites.with_item_at(twin, site))
-          <= region.score(reordered.with_item_at(van, site))
+      sites.has(site)
+        or (sites.find(reordered[van]) is some(twin)
+          and region.score(sites.with_item_at(twin, site))
+            <= region.score(reordered.with_item_at(van, site)))
+    }
+  } by {
+    if not sites.has(site) and sites.find(reordered[van]) is some(twin) {
+      twin_scores_no_worse(region, sites, reordered, twin, van, site)
     }
   }
+}
+
+proof fn twin_scores_no_worse(
+  region: Region,
+  sites: [Int],
+  reordered: [Int],
+  twin: Int,
+  van: Int,
+  site: Int,
+) {
+  require region.is_valid(), reordered.all_distinct(other => other), not sites.has(site)
+  require every other in reordered { sites.has(other) }
+  require 0 <= twin < sites.size, 0 <= van < reordered.size, sites[twin] == reordered[van]
+  claim region.score(sites.with_item_at(twin, site))
+    <= region.score(reordered.with_item_at(van, site))
+
+  more_sites_never_hurt(region, reordered.with_item_at(van, site), sites.with_item_at(twin, site))
 }

@@ -94,8 +94,23 @@ fn rounded(hundredths: [i128], total: Int) -> List<Int> {
   var wholes = hundredths.map(exact => Int(exact / 100))
   var lost = hundredths.map(exact => Int(exact % 100))
   var left_over = total - wholes.sum()
+  prove hundredths.sum() == 100 * wholes.sum() + lost.sum()
   while left_over > 0 {
+    invariant wholes.size == hundredths.size and lost.size == hundredths.size
+    invariant left_over >= 0 and wholes.sum() + left_over == total and lost.sum() == 100 * left_over
+    invariant every van, whole in wholes {
+      whole >= 0 and 100 * whole + lost[van] == hundredths[van] and -100 < lost[van] < 100
+    }
+
+    // A van that has been rounded up has lost less than nothing, so it isn't picked again.
+    invariant every up in 0..lost.size {
+      every down in 0..lost.size {
+        if lost[up] < 0 and lost[down] >= 0 { (lost[down], up) < (lost[up] + 100, down) }
+      }
+    }
+
     van = lost.find_max_by(fraction => fraction) else never
+    prove lost[van] > 0
     wholes[van] += 1
     lost[van] -= 100
     left_over -= 1
