@@ -194,6 +194,7 @@ fn third_time(scorer: Scorer, sites: [Int], area: Int, cover: Cover) -> Time {
 
   var third = scorer.slowest
   for van, site in sites {
+    // This is the third time among the vans that have been looked at.
     invariant is_third(third, region, sites[..van], area, cover)
 
     if not cover.names(van) { third = min(third, scorer.times_from(site)[area]) }

@@ -141,6 +141,8 @@ fn firsts_if_moved(
           == min(Int(time), wait_without(scorer, cover, van))
     } by {
       backup_takes_over(scorer, sites, area, cover, van)
+
+      // This is why one list of totals without each van serves for every site.
       moving_is_leaving_and_joining(region, sites, area, van, site)
     }
 

@@ -153,8 +153,6 @@ pub proof fn order_does_not_matter(
   claim no_swap_improves(region, request.pinned, reordered)
     == no_swap_improves(region, request.pinned, sites)
 
-  prove every site in reordered { sites.has(site) }
-
   more_sites_never_hurt(region, sites, reordered)
   more_sites_never_hurt(region, reordered, sites)
   if no_swap_improves(region, request.pinned, sites) {

@@ -76,7 +76,6 @@ proof fn waits_after_move(
 
   third_takes_over(scorer, sites, area, cover, third, van)
   any_van_can_come_last(region, sites.with_item_at(van, site), area, van)
-  prove sites.with_item_at(van, site).without(van) == sites.without(van)
 }
 
 proof fn some_areas_fit(scorer: Scorer, times: [Time], limits: [Time], areas: [Int], count: Int) {
@@ -88,7 +87,6 @@ proof fn some_areas_fit(scorer: Scorer, times: [Time], limits: [Time], areas: [I
 
   claim ceiling_of(region, areas[..count]) <= Int.max_value()
 
-  prove ceiling_of(region, areas[..count]) <= ceiling_of(region, areas)
   prove ceiling_of(region, areas) <= region.ceiling(times.size)
 }
 
