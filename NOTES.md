@@ -16,12 +16,10 @@
 10. The workloads add up to exactly the region's callouts, and each is less than one callout from its exact share.
 
 ## Other rules
-- The busy share is a whole percentage from 0 to 99, and is 0 unless it's set. Any other is refused, with a reason of its own.
-- The score weighs the cost of each area's first van by 100 − busy, and its backup's by busy. The total is divided by 100 and rounded down once. A lone van's backup time is the slowest in the matrix.
+- A busy share that's out of range is refused with a reason of its own.
 - Every step of the search compares the rounded score, so two plans that round to the same number tie.
 - Two vans at one site back each other up in an assessment. Placing parts them, even if that scores worse.
-- A van's workload is (100 − busy)% of the callouts where it's first, and busy% of those where it's backup. A lone van gets them all. Each is rounded down, and those left over go one each to the vans that lost the largest fractions, the earlier on a tie.
-- The late callouts are all of those in areas that no van reaches within the target, and busy% of those in areas that exactly one does. The total is rounded down once.
+- Each van's workload is rounded down, and the callouts left over go one each to the vans that lost the largest fractions, the earlier on a tie.
 - A region whose total callouts don't fit in a signed 64-bit number is refused, for the same reason as one whose score doesn't. The busy share never makes a region too large.
 - The number of vans and the pins outrank "never worse", and the moves that they force don't count toward `MaxSwaps`.
 - Of two vans that are equally near an area, the earlier in the list is first.

@@ -1,6 +1,6 @@
 # standby
 
-Chooses where a motoring club's patrol vans should wait. Give it the travel time from each site to each area, the expected callouts and the current sites. It rewrites the site list, and fills in each area's first and backup van, so that weak cover shows. It's written in Stet, and called from Go.
+Chooses where a motoring club's patrol vans should wait. Give it the travel time from each site to each area, the expected callouts and the current sites. It rewrites the site list, and fills in each area's first and backup van, so that weak cover shows. It can allow for vans that are already out on a job, and gives each van's workload and the callouts that will be late. It's written in Stet, and called from Go.
 
 ## Try it
 
@@ -50,18 +50,31 @@ func main() {
 
 	fmt.Println(plan.Sites, plan.Score, outcome.Finished)          // [1 2] 22 true
 	fmt.Println(plan.Cover[2].First.Van, plan.Cover[2].Backup.Van) // 1 0
+
+	region.BusyShare = 25 // A quarter of callouts find their first van out.
+	if err := plan.Assess(region); err != nil {
+		log.Fatal(err)
+	}
+	fmt.Println(plan.Score, plan.Workloads, plan.LateCallouts) // 78 [3 3] 1
 }
 ```
 
-`plan.Assess(region)` fills in the score and cover without moving anyone. [hosts/go/standby.go](hosts/go/standby.go) documents the whole interface.
+`plan.Assess(region)` fills in the score, cover, workloads and late callouts without moving anyone. [hosts/go/standby.go](hosts/go/standby.go) documents the whole interface.
 
 ## What it does
 
-**The score** adds this up over the areas, where `wait` is the time from the nearest van. Lower is better.
+**The score** adds this up over the areas, divides by 100, and rounds down once. Lower is better.
 
-    callouts × (wait + Penalty × max(wait − Target, 0))
+    callouts × ((100 − BusyShare) × cost(first van's time) + BusyShare × cost(backup's time))
+    cost(wait) = wait + Penalty × max(wait − Target, 0)
 
-Times and callouts are whole numbers, in any units. Where there's no road, give a very large time. A region is refused if its score wouldn't fit in 64 bits with every area waiting the slowest time in the matrix.
+The first van is the nearest. With only one van, the slowest time in the matrix stands in for the backup's.
+
+Times and callouts are whole numbers, in any units. Where there's no road, give a very large time, which counts like any other, for a backup too. A region is refused if its score wouldn't fit in 64 bits with every area waiting the slowest time in the matrix, or if its total callouts wouldn't.
+
+**The busy share** is the whole percentage of callouts that find their first van out, and go to the backup. It's 0 unless you set it, and may be 0 to 99. To choose it, take dispatch records for a period like the one that you're planning. Count the callouts that came in while the van whose standby site was nearest was out on another job, divide by all the callouts, and round to a whole percentage. So 1,040 out of 4,000 is 26. Count those that waited for that van as well as those that were given to another. One share covers the whole region, so if days and nights differ much, plan them separately.
+
+**The figures assume that the backup is free.** That goes for the score, the workloads and the late callouts. Where both vans are often out at once, real waits will be longer, and more callouts late.
 
 **The search** starts from the current and pinned sites. While there are too few, it adds the site that helps most, and while there are too many, it gives up the unpinned one that's missed least. Then it makes the best swap of an unpinned site for a free one, until none helps or it has made `MaxSwaps` of them. The result needn't be the best possible plan, since moving two vans at once might still help.
 
@@ -69,16 +82,22 @@ Times and callouts are whole numbers, in any units. Where there's no road, give 
 
 **Cover** is `BackedUp` if two vans can reach the area within the target, `Single` if only one can, and `Late` if none can.
 
-Placing a dozen vans from scratch takes about 20 ms on one core for 300 sites and 1,000 areas, and 150 ms for 500 and 5,000 (`go test -bench .`). The matrix is read in place.
+**Workloads** are each van's expected callouts, in the vans' order. A van gets (100 − `BusyShare`)% of the callouts where it's first, and `BusyShare`% of those where it's backup. A lone van gets them all. They're rounded so that they add up to the region's callouts, as [NOTES.md](NOTES.md) says.
+
+**Late callouts** are all of those in `Late` areas, and `BusyShare`% of those in `Single` ones, rounded down once.
+
+Placing a dozen vans from scratch takes about 20 ms on one core for 300 sites and 1,000 areas, and 150 ms for 500 and 5,000 (`go test -bench .`). With a busy share, the larger takes about 300 ms, and up to 500 ms at a share of 99. The matrix is read in place.
 
 ## What's proved
 
-These hold for every input to the Stet library. The claims are in [standby.stet](standby.stet).
+These hold for every input to the Stet library, at any busy share. The claims are in [standby.stet](standby.stet).
 
 - You get exactly the requested number of sites, all different, including every pinned one.
 - Each area's first van is its nearest, its backup is the nearest of the others, and their times and the cover's strength are right. A tie goes to the earlier van.
-- The reported score is the formula above, for the sites that you get.
-- If there are vans enough for the current sites and the pins together, the score never gets worse. Otherwise it can, since a site has to be given up, but the swaps never make it worse from there.
+- The reported score is exactly the formula above, for the sites that you get.
+- The workloads add up to exactly the region's callouts, and each is less than one callout from its exact share. Those that are rounded up had the largest fractions, and a tie goes to the earlier van.
+- The late callouts are exactly as described above.
+- If there are vans enough for the current sites and the pins together, the plan never scores worse than the current sites, each counted once, with or without the pins. So with enough vans, the score can only rise if there's a busy share and two vans shared a site. With too few it can rise anyway, since a site has to be given up, but the swaps never make it worse from there.
 - If the current plan already meets the request, it either comes back unchanged or scores strictly better.
 - The search says that it's finished exactly when no move of one unpinned van to a free site would improve the score. It only stops short when the count of swaps that it reports has reached `MaxSwaps`.
 - The sites are exactly those of the search described above: the best site to add or give up at each step, and then the best swap, as many times as it reports. Ties go as [NOTES.md](NOTES.md) says.
@@ -88,9 +107,9 @@ These hold for every input to the Stet library. The claims are in [standby.stet]
 - Every valid request is answered. Any other is refused, for a reason that's true of it, and changes nothing.
 - Every call ends, and nothing overflows or panics. Running out of memory isn't covered.
 
-**Where the proofs stop.** They take the score's formula from region.stet and the search's steps from [method.stet](method.stet). Worked examples and a separate plain version test that those say what this page does. The proofs don't say which reason is given if several are true. They end at the library's C interface.
+**Where the proofs stop.** They take the score's formula from region.stet, the workloads' and late callouts' from workloads.stet and figures.stet, and the search's steps from [method.stet](method.stet). Worked examples and a separate plain version test that those say what this page does. The proofs don't say which reason is given if several are true. They end at the library's C interface.
 
-**The Go wrapper is only tested.** All that `Place` and `Assess` hand back is compared with a plain version in Go, on thousands of small random regions and at full size. Other tests try each refusal, numbers too wide for a narrower type, calls from several goroutines, and that the caller's slices are left alone. On Linux, one checks that a call frees its memory, and that if the library runs out, you get an error and your plan is unchanged.
+**The Go wrapper is only tested.** All that `Place` and `Assess` hand back is compared with a plain version in Go, on thousands of small random regions and at full size, with and without a busy share. Other tests try each refusal (but not one for total callouts, which takes over 2 billion areas), numbers too wide for a narrower type, calls from several goroutines, and that the caller's slices are left alone. On Linux, one checks that a call frees its memory, and that if the library runs out, you get an error and your plan is unchanged.
 
 **Speed** is only measured by hand.
 
@@ -102,6 +121,8 @@ These hold for every input to the Stet library. The claims are in [standby.stet]
 | region.stet, request.stet, refusal.stet | The inputs, the definition of the score, and the reasons to refuse |
 | scorer.stet, cover.stet | Costs that can't overflow, and each area's nearest two vans |
 | greedy.stet, swaps.stet, moves.stet | The first plan, the search, and quick scores for their moves |
+| backups.stet, proofs/backups.stet | The quick scores when there's a busy share, and their lemmas |
+| figures.stet, workloads.stet | The late callouts, and each van's workload |
 | method.stet | The same search, said plainly for the claims |
 | positions.stet | Which van gets which site, and how many have moved |
 | plain.tests | The plain version that the Stet tests compare with |
