@@ -1,7 +1,7 @@
 # Notes
 
 ## Open questions
-- **Should "no road" count in full as a backup's time?** It does, since it's only a large time. With a busy share, an area whose backup has no road can outweigh all the others, so a small island with two sites can get two vans. A lone van's score takes the slowest time too. To avoid that, give "no road" the longest wait that a member could really have. The alternative is a limit on the backup's time.
+- **What should a least gain do when the current sites don't meet the request?** That's when the number of vans changes, a new site is pinned, or two vans share a site. The ticket would hold back a small gain or a loss there too, but staying put would break rule 1. So nothing is held back, and the answer is the one with no least gain, even if some of its swaps gain very little. The alternative is to make only the moves that are forced, but the ticket allows no such third answer.
 
 ## Rules that must always hold
 1. I get exactly as many sites as I asked for, all different, and every site that I pinned is among them.
@@ -14,14 +14,19 @@
 8. The count of swaps that I'm told is the number that were made, and never more than my limit. If my current plan meets my request, no more vans move than that.
 9. Each van starts the search at its own site, unless it has lost that, and goes where its own swaps take it. Vans only trade their new sites so that one of them can stay where it is.
 10. The workloads add up to exactly the region's callouts, and each is less than one callout from its exact share.
+11. When a plan is held back, every van is at its current site, and all the figures are true of those sites.
+12. A plan that gains at least my least gain is never held back, however large the scores are.
+13. An answer that isn't held back is exactly the one that I'd get with no least gain.
 
 ## Other rules
-- A busy share that's out of range is refused with a reason of its own.
+- A busy share that's out of range is refused with a reason of its own. So is a least gain that isn't from 0 to 10,000.
+- If my current plan meets my request, and the search finds a different one within any swap limit, that's held back when 10,000 × (current score − new score) < least gain × current score, with no rounding. The outcome then says 0 swaps, not finished, and held back.
+- "No road" counts in full as a backup's time.
 - Every step of the search compares the rounded score, so two plans that round to the same number tie.
 - Two vans at one site back each other up in an assessment. Placing parts them, even if that scores worse.
 - Each van's workload is rounded down, and the callouts left over go one each to the vans that lost the largest fractions, the earlier on a tie.
 - A region whose total callouts don't fit in a signed 64-bit number is refused, for the same reason as one whose score doesn't. The busy share never makes a region too large.
-- The number of vans and the pins outrank "never worse", and the moves that they force don't count toward `MaxSwaps`.
+- The number of vans and the pins outrank "never worse" and the least gain, and the moves that they force don't count toward `MaxSwaps`.
 - Of two vans that are equally near an area, the earlier in the list is first.
 - Of two equally good sites to add or swap to, the lower number wins. Of two that are equally good to give up or swap from, the earlier van's goes.
 - Before the swaps, the vans are dealt the current sites that are left, then the new pins, then the sites that were added. Each van in turn then trades for its current site, if that's among them and no earlier van shares it. They trade again after the swaps.
