@@ -24,6 +24,8 @@ pub type Refusal =
   | negative_max_swaps
   // The busy share isn't from 0 to 99.
   | busy_share_out_of_range
+  // The least gain isn't from 0 to 10,000.
+  | least_gain_out_of_range
 
 // The reason names something that's really wrong with the region.
 pub spec fn Refusal.is_true_of_region(self, region: Region) -> Bool {
@@ -54,6 +56,7 @@ pub spec fn Refusal.is_true_of_request(self, region: Region, request: Request) -
     :more_vans_than_sites => request.van_count > region.site_count
     :more_pins_than_vans => distinct(request.pinned).size > request.van_count
     :negative_max_swaps => request.max_swaps is some(limit) and limit < 0
+    :least_gain_out_of_range => not 0 <= request.least_gain <= 10_000
     else => false
   }
 }

@@ -8,6 +8,8 @@ pub data Request {
   pinned: [Int],
   // The search stops after this many swaps. With none, it goes on until it's finished.
   max_swaps: Int? = none,
+  // The vans stay put unless a plan lowers their score by this many hundredths of a percent.
+  least_gain: Int = 0,
 }
 
 pub spec fn Request.is_valid(self, region: Region) -> Bool {
@@ -15,6 +17,7 @@ pub spec fn Request.is_valid(self, region: Region) -> Bool {
     and region.has_sites(@pinned)
     and distinct(@pinned).size <= @van_count
     and not (@max_swaps is some(limit) and limit < 0)
+    and 0 <= @least_gain <= 10_000
 }
 
 pub spec fn Request.is_met_by(self, region: Region, sites: [Int]) -> Bool {

@@ -177,6 +177,7 @@ fn check_request(region: Region, request: Request) fails Refusal {
   check_sites(region, request.pinned)
   if without_repeats(request.pinned).size > request.van_count { fail :more_pins_than_vans }
   if request.max_swaps is some(limit) and limit < 0 { fail :negative_max_swaps }
+  if not 0 <= request.least_gain <= 10_000 { fail :least_gain_out_of_range }
 }
 
 fn check_sites(region: Region, sites: [Int]) fails Refusal {

@@ -144,6 +144,15 @@ test "a request that can't be met is refused, and changes nothing" {
   expect placed(sample, request, [0, -1]) fails :unknown_site(-1)
 }
 
+test "a least gain may be from 0 to 10,000" {
+  sample = road([0, 10], areas: [4], callouts: [1])
+  request = Request { van_count: 1, pinned: [] }
+  expect placed(sample, Request { ..request, least_gain: each(0, 10_000) }, [0]) == [0]
+  expect placed(sample, Request { ..request, least_gain: each(-1, 10_001) }, [
+    1,
+  ]) fails :least_gain_out_of_range
+}
+
 test "a placement needs a place for each area's cover" {
   sample = road([0, 10], areas: [4, 15], callouts: [1, 2])
   request = Request { van_count: 1, pinned: [] }

@@ -109,7 +109,11 @@ func (call *libraryCall) region(region Region) *C.standby_Region {
 }
 
 func (call *libraryCall) request(request Request) *C.standby_Request {
-	lent := C.standby_Request{van_count: C.int64_t(request.VanCount), pinned: call.sites(request.Pinned)}
+	lent := C.standby_Request{
+		van_count:  C.int64_t(request.VanCount),
+		pinned:     call.sites(request.Pinned),
+		least_gain: C.int64_t(request.LeastGain),
+	}
 	if request.MaxSwaps != nil {
 		lent.max_swaps = C.standby_IntOrNone{is_some: true, value: C.int64_t(*request.MaxSwaps)}
 	}
@@ -200,6 +204,8 @@ func refusalError(refusal *C.standby_Refusal) error {
 		return ErrMaxSwaps
 	case C.standby_Refusal_busy_share_out_of_range:
 		return ErrBusyShare
+	case C.standby_Refusal_least_gain_out_of_range:
+		return ErrLeastGain
 	case C.standby_Refusal_unknown_site:
 		return fmt.Errorf("%w %d", ErrUnknownSite, *(*int64)(unsafe.Pointer(&refusal.anon0)))
 	}

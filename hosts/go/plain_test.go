@@ -258,7 +258,8 @@ func TestPlaceMatchesThePlainVersion(t *testing.T) {
 
 		for _, region.BusyShare = range []int{0, 1 + random.Intn(99)} {
 			for _, limit := range []*int{nil, &zero, &one, &two} {
-				expectPlainPlacement(t, region, Request{vanCount, pinned, limit}, current)
+				request := Request{VanCount: vanCount, Pinned: pinned, MaxSwaps: limit}
+				expectPlainPlacement(t, region, request, current)
 			}
 			if t.Failed() {
 				t.Fatalf("seed %d: %+v, %d vans, pinned %v, current %v", seed, region, vanCount, pinned, current)

@@ -30,6 +30,9 @@ type Request struct {
 	// If MaxSwaps isn't nil, the search stops after that many swaps, which may be 0. Moves that
 	// VanCount or Pinned force aren't swaps, and nor is parting vans that share a site.
 	MaxSwaps *int
+	// LeastGain is in hundredths of a percent of the current sites' score, and may be from 0 to
+	// 10,000.
+	LeastGain int
 }
 
 // Outcome says how a search ended.
@@ -91,6 +94,7 @@ var (
 	ErrTooManyPins   = errors.New("standby: there are more pinned sites than vans")
 	ErrMaxSwaps      = errors.New("standby: MaxSwaps is negative")
 	ErrBusyShare     = errors.New("standby: BusyShare must be from 0 to 99")
+	ErrLeastGain     = errors.New("standby: LeastGain must be from 0 to 10,000")
 )
 
 // Place replaces Sites, which has where the vans wait now, with where they should, and fills in
