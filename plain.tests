@@ -178,3 +178,22 @@ pub fn Sample.search(self, pinned: [Int], start: [Int], max_swaps: Int?) -> (Lis
   is_finished = @after_best_swap(pinned, sites) is none
   (sites, Outcome { score: @score(sites), swap_count, is_finished })
 }
+
+// Takes the answer with no least gain, and returns the one with it.
+pub fn Sample.after_least_gain(
+  self,
+  least_gain: Int,
+  pinned: [Int],
+  current: [Int],
+  answer: (List<Int>, Outcome),
+) -> (List<Int>, Outcome) {
+  (sites, _) = answer
+  would_do = current.size == sites.size
+    and Set.of(current).size == current.size
+    and pinned.all(pin => current.has(pin))
+  if not would_do or sites == current { return answer }
+
+  score = @score(current)
+  if 10_000 * i128(score - @score(sites)) >= least_gain * i128(score) { return answer }
+  (current, Outcome { score, swap_count: 0, is_finished: false, is_held_back: true })
+}

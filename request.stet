@@ -41,6 +41,11 @@ pub spec fn Request.spare_vans(self, sites: [Int]) -> Int {
   max(@van_count - distinct(sites + @pinned).size, 0)
 }
 
+// Going from one score to the other gains less than the least gain. Nothing is rounded.
+pub fn Request.gains_too_little(self, current_score: Int, new_score: Int) -> Bool {
+  10_000 * (i128(current_score) - new_score) < i128(@least_gain) * current_score
+}
+
 // The first mention of each site.
 pub spec fn distinct(sites: [Int]) -> [Int] {
   claim result.all_distinct(site => site)

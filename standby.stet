@@ -14,7 +14,8 @@ import ./scorer { Scorer }
 import ./swaps { Outcome, no_swap_improves }
 
 // Rewrites `sites` from where the vans wait now to where they should, and fills in each area's
-// cover and the figures. The current list may have any length, and may repeat a site.
+// cover and the figures. The current list may have any length, and may repeat a site. If it meets
+// the request, and the new plan gains less than the request's least gain, the vans stay put.
 export fn place_vans(
   region: Region,
   request: Request,
@@ -57,7 +58,10 @@ export fn place_vans(
     result.is_finished == no_swap_improves(region, request.pinned, sites)
   }
 
-  claim if succeeds and not result.is_finished { request.max_swaps == result.swap_count }
+  claim if succeeds and not result.is_finished {
+    request.max_swaps == result.swap_count or result.is_held_back
+  }
+
   claim if succeeds and request.max_swaps is some(limit) { result.swap_count <= limit }
 
   // No van is moved without being counted, and no swap is counted that didn't lower the score.
@@ -115,6 +119,10 @@ export fn place_vans(
 
   var chosen = greedy.starting_sites(scorer, request, sites)
 
+  // The first plan only differs from the current one if that doesn't meet the request. Then some
+  // van has to move, whatever it gains.
+  may_stay = chosen == sites
+
   // A swap moves the van at that position, so the sites have to be in the vans' order first.
   spec first_sites = chosen
   positions.keep(sites, edit chosen)
@@ -122,7 +130,7 @@ export fn place_vans(
   spec known = sites + request.pinned
   prove positions.new_count(known, chosen) == positions.new_count(known, first_sites)
   prove positions.new_count(known, chosen) <= request.spare_vans(sites)
-  outcome = swaps.improve(scorer, request, edit chosen)
+  var outcome = swaps.improve(scorer, request, edit chosen)
 
   // A swap may have gone to a site that another van had left, and then that van can stay.
   spec unordered = chosen
@@ -131,6 +139,14 @@ export fn place_vans(
 
   // A new site came either from the first plan or from a swap.
   prove positions.new_count(known, unordered) <= request.spare_vans(sites) + outcome.swap_count
+
+  if request.least_gain > 0 and may_stay and chosen != sites {
+    score = cover.assign(scorer, sites, edit covers)
+    if request.gains_too_little(score, outcome.score) {
+      chosen = sites
+      outcome = Outcome { score, swap_count: 0, is_finished: false, is_held_back: true }
+    }
+  }
 
   sites = chosen
   _ = cover.assign(scorer, sites, edit covers)

@@ -102,9 +102,34 @@ test "a whole placement matches the plain version" (seed: u32) {
   limits: List<Int?> = [none, 0, 1, 2]
   for max_swaps in limits {
     (sites, outcome) = sample.search(pinned, start, max_swaps)
-    expect placement(sample, Request { van_count, pinned, max_swaps }, current)
-      == (in_van_order(current, sites), outcome)
+    answer = (in_van_order(current, sites), outcome)
+    expect placement(sample, Request { van_count, pinned, max_swaps }, current) == answer
+
+    for least_gain in [1, rng.below(10_001), 10_000] {
+      expect placement(sample, Request { van_count, pinned, max_swaps, least_gain }, current)
+        == sample.after_least_gain(least_gain, pinned, current, answer)
+    }
   }
+}
+
+test "a plan is held back from the first least gain that it falls short of" (seed: u32) {
+  var rng = random.new(seed)
+  sample = random_sample(edit rng)
+  current = Set.of(sample.random_sites(1 + rng.below(4), edit rng)).keys()
+  request = Request { van_count: current.size, pinned: current[..rng.below(2)] }
+  (sites, outcome) = placement(sample, request, current)
+  if sites == current { return }
+
+  score = sample.score(current)
+  gain = Int(10_000 * i128(score - outcome.score) / score)
+  expect placement(sample, Request { ..request, least_gain: gain }, current) == (sites, outcome)
+  if gain == 10_000 { return }
+
+  var held = copy current, covers = sample.blank_covers(), figures = Figures {}
+  too_much = Request { ..request, least_gain: gain + 1 }
+  expect place_vans(sample.region(), too_much, edit held, edit covers, edit figures)
+    == Outcome { score, swap_count: 0, is_finished: false, is_held_back: true }
+  expect held == current and covers == sample.covers(current) and figures == sample.figures(current)
 }
 
 test "adding or giving up a site isn't a swap, and a later swap can undo it" {

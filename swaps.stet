@@ -11,8 +11,10 @@ import ./scorer { Scorer }
 pub data Outcome {
   score: Int,
   swap_count: Int,
-  // This is false if the search reached `max_swaps` while a swap would still have helped.
+  // This is false if a swap would still help: the search reached `max_swaps`, or was held back.
   is_finished: Bool,
+  // The search found a better plan, but it gained less than `least_gain`, so nobody moved.
+  is_held_back: Bool = false,
 }
 
 // A move of a van to a site, and the score after it.

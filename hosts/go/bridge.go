@@ -46,7 +46,11 @@ func placeVans(region Region, request Request, current []int) (Plan, Outcome, er
 	}
 	outcome := (*C.standby_Outcome)(payload)
 	plan := readPlan(readList[int](sites), covers, int64(outcome.score), figures)
-	return plan, Outcome{SwapCount: int(outcome.swap_count), Finished: bool(outcome.is_finished)}, nil
+	return plan, Outcome{
+		SwapCount: int(outcome.swap_count),
+		Finished:  bool(outcome.is_finished),
+		HeldBack:  bool(outcome.is_held_back),
+	}, nil
 }
 
 func assess(region Region, sites []int) (Plan, error) {

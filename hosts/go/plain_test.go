@@ -6,6 +6,7 @@ package standby
 import (
 	"cmp"
 	"math"
+	"math/big"
 	"math/bits"
 	"math/rand"
 	"slices"
@@ -149,7 +150,7 @@ func inVanOrder(current, sites []int) []int {
 	return sites
 }
 
-func plainPlace(region Region, request Request, current []int) ([]int, Outcome) {
+func plainSearch(region Region, request Request, current []int) ([]int, Outcome) {
 	sites := inVanOrder(current, plainStart(region, request, current))
 	for swapCount := 0; ; swapCount++ {
 		// Staying put comes first, so it wins a tie.
@@ -168,6 +169,24 @@ func plainPlace(region Region, request Request, current []int) ([]int, Outcome) 
 		}
 		sites = best
 	}
+}
+
+func plainPlace(region Region, request Request, current []int) ([]int, Outcome) {
+	sites, outcome := plainSearch(region, request, current)
+	lacks := func(pin int) bool { return !slices.Contains(current, pin) }
+	wouldDo := len(current) == request.VanCount &&
+		len(slices.Compact(sorted(current))) == len(current) &&
+		!slices.ContainsFunc(request.Pinned, lacks)
+	if !wouldDo || slices.Equal(sites, current) {
+		return sites, outcome
+	}
+
+	score := plainScore(region, current)
+	gain := big.NewRat(score-plainScore(region, sites), score)
+	if gain.Cmp(big.NewRat(int64(request.LeastGain), 10_000)) < 0 {
+		return current, Outcome{HeldBack: true}
+	}
+	return sites, outcome
 }
 
 // Narrow times make ties, and each kind of number is sometimes as wide as its type.
@@ -259,11 +278,34 @@ func TestPlaceMatchesThePlainVersion(t *testing.T) {
 		for _, region.BusyShare = range []int{0, 1 + random.Intn(99)} {
 			for _, limit := range []*int{nil, &zero, &one, &two} {
 				request := Request{VanCount: vanCount, Pinned: pinned, MaxSwaps: limit}
-				expectPlainPlacement(t, region, request, current)
+				for _, request.LeastGain = range []int{0, 1 + random.Intn(10_000)} {
+					expectPlainPlacement(t, region, request, current)
+				}
 			}
 			if t.Failed() {
 				t.Fatalf("seed %d: %+v, %d vans, pinned %v, current %v", seed, region, vanCount, pinned, current)
 			}
+		}
+	}
+}
+
+// Few random starts meet their request, and only those can be held back.
+func TestAReplanWithALeastGainMatchesThePlainVersion(t *testing.T) {
+	one := 1
+	for seed := range int64(2000) {
+		random := rand.New(rand.NewSource(seed))
+		region := randomRegion(random)
+		region.BusyShare = random.Intn(2) * random.Intn(100)
+		current := random.Perm(region.SiteCount)[:1+random.Intn(1+region.SiteCount/2)]
+		request := Request{VanCount: len(current), Pinned: current[:random.Intn(2)]}
+
+		for _, request.MaxSwaps = range []*int{nil, &one} {
+			for _, request.LeastGain = range []int{1, random.Intn(10_001), 10_000} {
+				expectPlainPlacement(t, region, request, current)
+			}
+		}
+		if t.Failed() {
+			t.Fatalf("seed %d: %+v, pinned %v, current %v", seed, region, request.Pinned, current)
 		}
 	}
 }

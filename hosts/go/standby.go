@@ -30,8 +30,9 @@ type Request struct {
 	// If MaxSwaps isn't nil, the search stops after that many swaps, which may be 0. Moves that
 	// VanCount or Pinned force aren't swaps, and nor is parting vans that share a site.
 	MaxSwaps *int
-	// LeastGain is in hundredths of a percent of the current sites' score, and may be from 0 to
-	// 10,000.
+	// LeastGain is in hundredths of a percent, from 0 to 10,000. A new plan that would lower the
+	// current sites' score by less is held back, and the vans stay where they are. Nothing is held
+	// back if a move is forced: by VanCount, by Pinned, or by vans that share a site.
 	LeastGain int
 }
 
@@ -39,8 +40,11 @@ type Request struct {
 type Outcome struct {
 	SwapCount int
 	// Finished means that no single swap would improve the score. It's false only if the search
-	// reached MaxSwaps, and then another call carries on from there.
+	// reached MaxSwaps, and then another call carries on from there, or if HeldBack is true.
 	Finished bool
+	// HeldBack means that the search found a better plan, but it gained less than LeastGain. The
+	// plan is that of the current sites, SwapCount is 0, and the same call again won't finish it.
+	HeldBack bool
 }
 
 // Plan says where the vans wait. Set Sites, and the library fills in the rest.
