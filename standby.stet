@@ -102,6 +102,39 @@ export fn place_vans(
     sites == old sites or result.score < region.score(old sites)
   }
 
+  // Nobody moves if a plan is held back, so the figures above are those of the current sites.
+  claim if succeeds and result.is_held_back {
+    sites == old sites and result.swap_count == 0 and not result.is_finished
+  }
+
+  claim if succeeds and (request.least_gain == 0 or not request.is_met_by(region, old sites)) {
+    not result.is_held_back
+  }
+
+  // Unless it's held back, the answer is where the search ends, with the vans in a fixed order.
+  spec start = method.first_plan(region, request, old sites)
+
+  claim if succeeds and not result.is_held_back {
+    swaps.stops_after(region, request, start, result.swap_count)
+      and method.plan(region, request, old sites, result.swap_count) is some(found)
+      and sites == method.after_trades(old sites, found, min((old sites).size, found.size))
+      and result.score == region.score(found)
+  }
+
+  // It's held back exactly when the vans may stay, and the search's plan gains too little.
+  claim if succeeds {
+    every count: Int {
+      if swaps.stops_after(region, request, start, count)
+          and method.plan(region, request, old sites, count) is some(found) {
+        result.is_held_back
+          == (request.is_met_by(region, old sites)
+            and count > 0
+            and 10_000 * (region.score(old sites) - region.score(found))
+              < request.least_gain * region.score(old sites))
+      }
+    }
+  }
+
   scorer = Scorer(region)
   if covers.size != region.callouts.size { fail :wrong_cover_size }
   check_request(region, request)
@@ -131,6 +164,14 @@ export fn place_vans(
   prove positions.new_count(known, chosen) == positions.new_count(known, first_sites)
   prove positions.new_count(known, chosen) <= request.spare_vans(sites)
   var outcome = swaps.improve(scorer, request, edit chosen)
+  prove swaps.stops_after(region, request, start, outcome.swap_count)
+  prove every count: Int {
+    not swaps.stops_after(region, request, start, count) or count == outcome.swap_count
+  } by {
+    if swaps.stops_after(region, request, start, count) {
+      swaps.stops_once(region, request, start, count, outcome.swap_count)
+    }
+  }
 
   // A swap may have gone to a site that another van had left, and then that van can stay.
   spec unordered = chosen
@@ -143,6 +184,7 @@ export fn place_vans(
   if request.least_gain > 0 and may_stay and chosen != sites {
     score = cover.assign(scorer, sites, edit covers)
     if request.gains_too_little(score, outcome.score) {
+      proof swaps.went_on(region, request.pinned, sites, 0, outcome.swap_count)
       chosen = sites
       outcome = Outcome { score, swap_count: 0, is_finished: false, is_held_back: true }
     }

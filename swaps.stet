@@ -30,6 +30,13 @@ pub spec fn no_swap_improves(region: Region, pinned: [Int], sites: [Int]) -> Boo
   }
 }
 
+// A search from `start` ends after this many swaps, since none helps or no more are allowed.
+pub spec fn stops_after(region: Region, request: Request, start: [Int], count: Int) -> Bool {
+  0 <= count <= (request.max_swaps else count)
+    and method.after_swaps(region, request.pinned, start, count) is some(sites)
+    and (request.max_swaps == count or no_swap_improves(region, request.pinned, sites))
+}
+
 // Makes the best swap again and again, until none helps or the request allows no more.
 pub fn improve(scorer: Scorer, request: Request, edit sites: List<Int>) -> Outcome {
   spec region = scorer.region
@@ -48,6 +55,7 @@ pub fn improve(scorer: Scorer, request: Request, edit sites: List<Int>) -> Outco
   claim result.is_finished == no_swap_improves(region, request.pinned, sites)
   claim result.is_finished or request.max_swaps == result.swap_count
   claim if request.max_swaps is some(limit) { result.swap_count <= limit }
+  claim not result.is_held_back
 
   var covers = List.filled(scorer.region.callouts.size, Cover.blank())
   var swap_count = 0
@@ -204,4 +212,22 @@ proof fn twin_scores_no_worse(
     <= region.score(reordered.with_item_at(van, site))
 
   more_sites_never_hurt(region, reordered.with_item_at(van, site), sites.with_item_at(twin, site))
+}
+
+// A search can only end in one place.
+pub proof fn stops_once(region: Region, request: Request, start: [Int], count: Int, other: Int) {
+  require stops_after(region, request, start, count), stops_after(region, request, start, other)
+  claim count == other
+
+  if count < other { went_on(region, request.pinned, start, count, other) }
+  if other < count { went_on(region, request.pinned, start, other, count) }
+}
+
+// A search only goes on from a plan that some swap improves.
+pub proof fn went_on(region: Region, pinned: [Int], start: [Int], earlier: Int, later: Int) {
+  require 0 <= earlier < later, method.after_swaps(region, pinned, start, later) is not none
+  claim method.after_swaps(region, pinned, start, earlier) is some(sites)
+    and not no_swap_improves(region, pinned, sites)
+
+  if earlier < later - 1 { went_on(region, pinned, start, earlier, later - 1) }
 }
