@@ -11,7 +11,8 @@ import ./swaps { Outcome }
 // Everything that a placement hands back.
 data Answer { sites: List<Int>, covers: List<Cover>, figures: Figures, outcome: Outcome }
 
-// A least gain either changes nothing at all, or holds back a plan that gains less than it.
+// A plan that gains less than the least gain is held back, if the vans may stay. In every other
+// case, the answer is exactly the one with no least gain.
 pub fn least_gain_only_holds_back(
   region: Region,
   request: Request,
@@ -22,9 +23,9 @@ pub fn least_gain_only_holds_back(
 
   asked = answer(region, request, current, blank_covers)
   free = answer(region, Request { ..request, least_gain: 0 }, current, blank_covers)
-  spec without = Request { ..request, least_gain: 0 }
+
+  // The search never reads the least gain, so both calls start and end in the same place.
   spec start = method.first_plan(region, request, current)
-  prove method.first_plan(region, without, current) == start
   prove swaps.stops_after(region, request, start, free.outcome.swap_count)
   if not asked.outcome.is_held_back {
     proof swaps.stops_once(

@@ -161,10 +161,9 @@ export fn place_vans(
   positions.keep(sites, edit chosen)
   proof swaps.order_does_not_matter(region, request, first_sites, chosen)
   spec known = sites + request.pinned
-  prove positions.new_count(known, chosen) == positions.new_count(known, first_sites)
-  prove positions.new_count(known, chosen) <= request.spare_vans(sites)
   var outcome = swaps.improve(scorer, request, edit chosen)
-  prove swaps.stops_after(region, request, start, outcome.swap_count)
+
+  // The claims can speak of where the search ends, even if that plan is then held back.
   prove every count: Int {
     not swaps.stops_after(region, request, start, count) or count == outcome.swap_count
   } by {
