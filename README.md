@@ -1,6 +1,6 @@
 # standby
 
-Chooses where a motoring club's patrol vans should wait. Give it the travel time from each site to each area, the expected callouts and the current sites. It rewrites the site list, and fills in each area's first and backup van, so that weak cover shows. It can allow for vans that are already out on a job, and gives each van's workload and the callouts that will be late. It's written in Stet, and called from Go.
+Chooses where a motoring club's patrol vans should wait. Give it the travel time from each site to each area, the expected callouts and the current sites. It rewrites the site list, and fills in each area's first and backup van, so that weak cover shows. It can allow for vans that are already out on a job, and gives each van's workload and the callouts that will be late. It can leave the vans where they are if a new plan would gain very little. It's written in Stet, and called from Go.
 
 ## Try it
 
@@ -56,6 +56,14 @@ func main() {
 		log.Fatal(err)
 	}
 	fmt.Println(plan.Score, plan.Workloads, plan.LateCallouts) // 78 [3 3] 1
+
+	// With a new forecast, only move if that lowers the score by half a percent.
+	region.Callouts = []uint32{13, 6, 6}
+	outcome, err = plan.Place(region, standby.Request{VanCount: 2, LeastGain: 50})
+	if err != nil {
+		log.Fatal(err)
+	}
+	fmt.Println(plan.Sites, plan.Score, outcome.HeldBack) // [1 2] 404 true, since [1 0] scores 403
 }
 ```
 
@@ -70,13 +78,25 @@ func main() {
 
 The first van is the nearest. With only one van, the slowest time in the matrix stands in for the backup's.
 
-Times and callouts are whole numbers, in any units. Where there's no road, give a very large time, which counts like any other, for a backup too. A region is refused if its score wouldn't fit in 64 bits with every area waiting the slowest time in the matrix, or if its total callouts wouldn't.
+Times and callouts are whole numbers, in any units. A region is refused if its score wouldn't fit in 64 bits with every area waiting the slowest time in the matrix, or if its total callouts wouldn't.
+
+**Where there's no road,** give the longest wait that a member could really have, such as by ferry or from a contractor. That time counts in full like any other, for a backup too. So with a busy share, a huge stand-in value lets one area whose backup has no road outweigh all the others, and a small island with two sites can get two vans. It would swell the score as well, so that real gains look too small for a least gain.
 
 **The busy share** is the whole percentage of callouts that find their first van out, and go to the backup. It's 0 unless you set it, and may be 0 to 99. To choose it, take dispatch records for a period like the one that you're planning. Count the callouts that came in while the van whose standby site was nearest was out on another job, divide by all the callouts, and round to a whole percentage. So 1,040 out of 4,000 is 26. Count those that waited for that van as well as those that were given to another. One share covers the whole region, so if days and nights differ much, plan them separately.
 
 **The figures assume that the backup is free.** That goes for the score, the workloads and the late callouts. Where both vans are often out at once, real waits will be longer, and more callouts late.
 
 **The search** starts from the current and pinned sites. While there are too few, it adds the site that helps most, and while there are too many, it gives up the unpinned one that's missed least. Then it makes the best swap of an unpinned site for a free one, until none helps or it has made `MaxSwaps` of them. The result needn't be the best possible plan, since moving two vans at once might still help.
+
+**The least gain** stops vans from moving for next to nothing. `LeastGain` is in hundredths of a percent, so 50 is half a percent. It's 0 unless you set it, and may be 0 to 10,000. The search runs as usual, within `MaxSwaps`. If it finds a different plan, that's held back when, with no rounding,
+
+    10,000 × (current score − new score) < LeastGain × current score
+
+The vans then stay where they are, and you get those sites' score, cover, workloads and late callouts. The outcome has 0 swaps, isn't `Finished`, and is `HeldBack`. Any other answer is the one that you'd get with no least gain.
+
+- **Calling again won't finish a plan that's held back,** since the same call gives the same answer. A loop that calls until `Finished` has to stop at `HeldBack` too. To get the plan anyway, lower `LeastGain`.
+- The gain is that of the whole call, and not of each swap. So a low `MaxSwaps` can hold back a plan that more swaps would have made worth the move.
+- Nothing is held back unless the current sites already meet the request. If you have none, change the number of vans, pin a new site or have two vans at one site, you get the usual answer, with all of its swaps.
 
 **A van** is a position in `Sites`. One whose site is still chosen stays there, or if several shared it, the first does. One whose site is swapped for another goes to that one. New pins and added sites go to the vans that have no site of their own. A smaller fleet loses its last positions, and if one of their sites is kept, another van goes there. The library doesn't know how far apart the sites are, so a different pairing of vans and sites may mean less driving.
 
@@ -90,7 +110,7 @@ Placing a dozen vans from scratch takes about 20 ms on one core for 300 sites an
 
 ## What's proved
 
-These hold for every input to the Stet library, at any busy share. The claims are in [standby.stet](standby.stet).
+These hold for every input to the Stet library, at any busy share. The claims are in [standby.stet](standby.stet) and [proved.stet](proved.stet).
 
 - You get exactly the requested number of sites, all different, including every pinned one.
 - Each area's first van is its nearest, its backup is the nearest of the others, and their times and the cover's strength are right. A tie goes to the earlier van.
@@ -99,7 +119,9 @@ These hold for every input to the Stet library, at any busy share. The claims ar
 - The late callouts are exactly as described above.
 - If there are vans enough for the current sites and the pins together, the plan never scores worse than the current sites, each counted once, with or without the pins. So with enough vans, the score can only rise if there's a busy share and two vans shared a site. With too few it can rise anyway, since a site has to be given up, but the swaps never make it worse from there.
 - If the current plan already meets the request, it either comes back unchanged or scores strictly better.
-- The search says that it's finished exactly when no move of one unpinned van to a free site would improve the score. It only stops short when the count of swaps that it reports has reached `MaxSwaps`.
+- The search says that it's finished exactly when no move of one unpinned van to a free site would improve the score. It only stops short when the count of swaps that it reports has reached `MaxSwaps`, or the plan is held back.
+- A plan is held back exactly when the current sites meet the request, and the search finds a different plan that gains less than the least gain, however large the scores are. Every van is then at its current site, and the score, cover and figures are true of those sites.
+- An answer that isn't held back is exactly the one that you'd get with no least gain.
 - The sites are exactly those of the search described above: the best site to add or give up at each step, and then the best swap, as many times as it reports. Ties go as [NOTES.md](NOTES.md) says.
 - The count of swaps is never more than `MaxSwaps`, and each one lowers the score.
 - If the current plan already meets the request, no more vans move than the count of swaps. Otherwise more can, even if `MaxSwaps` is 0, but there's at most one new unpinned site for each swap and each spare van.
@@ -109,7 +131,7 @@ These hold for every input to the Stet library, at any busy share. The claims ar
 
 **Where the proofs stop.** They take the score's formula from region.stet, the workloads' and late callouts' from workloads.stet and figures.stet, and the search's steps from [method.stet](method.stet). Worked examples and a separate plain version test that those say what this page does. The proofs don't say which reason is given if several are true. They end at the library's C interface.
 
-**The Go wrapper is only tested.** All that `Place` and `Assess` hand back is compared with a plain version in Go, on thousands of small random regions and at full size, with and without a busy share. Other tests try each refusal (but not one for total callouts, which takes over 2 billion areas), numbers too wide for a narrower type, calls from several goroutines, and that the caller's slices are left alone. On Linux, one checks that a call frees its memory, and that if the library runs out, you get an error and your plan is unchanged.
+**The Go wrapper is only tested.** All that `Place` and `Assess` hand back is compared with a plain version in Go, on thousands of small random regions and at full size, with and without a busy share or a least gain. Other tests try each refusal (but not one for total callouts, which takes over 2 billion areas), numbers too wide for a narrower type, calls from several goroutines, and that the caller's slices are left alone. On Linux, one checks that a call frees its memory, and that if the library runs out, you get an error and your plan is unchanged.
 
 **Speed** is only measured by hand.
 
@@ -118,6 +140,7 @@ These hold for every input to the Stet library, at any busy share. The claims ar
 | File | What it has |
 |-|-|
 | standby.stet | The two exports, and their claims |
+| proved.stet | The claim that compares placing with and without a least gain |
 | region.stet, request.stet, refusal.stet | The inputs, the definition of the score, and the reasons to refuse |
 | scorer.stet, cover.stet | Costs that can't overflow, and each area's nearest two vans |
 | greedy.stet, swaps.stet, moves.stet | The first plan, the search, and quick scores for their moves |
