@@ -78,7 +78,7 @@ func main() {
 
 The first van is the nearest. With only one van, the slowest time in the matrix stands in for the backup's.
 
-Times and callouts are whole numbers, in any units. A region is refused if its score wouldn't fit in 64 bits with every area waiting the slowest time in the matrix, or if its total callouts wouldn't.
+Times and callouts are whole numbers, in any units. A region is refused if its score wouldn't fit in an `int64` with every area waiting the slowest time in the matrix, or if its total callouts wouldn't.
 
 **Where there's no road,** give the longest wait that a member could really have, such as by ferry or from a contractor. That time counts in full like any other, for a backup too. So with a busy share, a huge stand-in value lets one area whose backup has no road outweigh all the others, and a small island with two sites can get two vans. It would swell the score as well, so that real gains look too small for a least gain.
 
@@ -110,26 +110,41 @@ Placing a dozen vans from scratch takes about 20 ms on one core for 300 sites an
 
 ## What's proved
 
-These hold for every input to the Stet library, at any busy share. The claims are in [standby.stet](standby.stet) and [proved.stet](proved.stet).
+These hold for every input to the Stet library, at any busy share. The claims are in [standby.stet](standby.stet) and [proved.stet](proved.stet). Below, the current sites *meet the request* if there's one for each van, all different, with every pin among them.
+
+**The answer**
 
 - You get exactly the requested number of sites, all different, including every pinned one.
 - Each area's first van is its nearest, its backup is the nearest of the others, and their times and the cover's strength are right. A tie goes to the earlier van.
-- The reported score is exactly the formula above, for the sites that you get.
+- The score and the late callouts are exactly as described above, for the sites that you get.
 - The workloads add up to exactly the region's callouts, and each is less than one callout from its exact share. Those that are rounded up had the largest fractions, and a tie goes to the earlier van.
-- The late callouts are exactly as described above.
-- If there are vans enough for the current sites and the pins together, the plan never scores worse than the current sites, each counted once, with or without the pins. So with enough vans, the score can only rise if there's a busy share and two vans shared a site. With too few it can rise anyway, since a site has to be given up, but the swaps never make it worse from there.
-- If the current plan already meets the request, it either comes back unchanged or scores strictly better.
-- The search says that it's finished exactly when no move of one unpinned van to a free site would improve the score. It only stops short when the count of swaps that it reports has reached `MaxSwaps`, or the plan is held back.
-- A plan is held back exactly when the current sites meet the request, and the search finds a different plan that gains less than the least gain, however large the scores are. Every van is then at its current site, and the score, cover and figures are true of those sites.
-- An answer that isn't held back is exactly the one that you'd get with no least gain.
-- The sites are exactly those of the search described above: the best site to add or give up at each step, and then the best swap, as many times as it reports. Ties go as [NOTES.md](NOTES.md) says.
-- The count of swaps is never more than `MaxSwaps`, and each one lowers the score.
-- If the current plan already meets the request, no more vans move than the count of swaps. Otherwise more can, even if `MaxSwaps` is 0, but there's at most one new unpinned site for each swap and each spare van.
-- A van whose site is still chosen stays there, unless it leaves the fleet or an earlier van shared the site. Any other goes where its own swaps take it, unless it trades with a van that can then stay.
-- Every valid request is answered. Any other is refused, for a reason that's true of it, and changes nothing.
-- Every call ends, and nothing overflows or panics. Running out of memory isn't covered.
 
-**Where the proofs stop.** They take the score's formula from region.stet, the workloads' and late callouts' from workloads.stet and figures.stet, and the search's steps from [method.stet](method.stet). Worked examples and a separate plain version test that those say what this page does. The proofs don't say which reason is given if several are true. They end at the library's C interface.
+**The search**
+
+- The sites are exactly those of the search described above, after as many swaps as it reports. Ties go as [NOTES.md](NOTES.md) says.
+- Each swap lowers the score, and there are never more than `MaxSwaps`.
+- It says `Finished` exactly when no move of one unpinned van to a free site would improve the score. It only stops short if it has made `MaxSwaps` swaps, or the plan is held back.
+- A van whose site is still chosen stays there, unless it leaves the fleet or an earlier van shared the site. Any other goes where its own swaps take it, unless it trades with a van that can then stay.
+
+**If the current sites meet the request**
+
+- They either come back unchanged, or the new plan scores strictly better.
+- No more vans move than the count of swaps.
+- A different plan is held back exactly when it gains less than the least gain, however large the scores are. Every van then stays at its current site, and the score, cover and figures are true of those sites.
+
+**If they don't**
+
+- Nothing is held back, and vans can move even if `MaxSwaps` is 0. Apart from pins, there's at most one new site for each swap, and one for each van that's left over once the current sites and the pins all have one.
+- If there are vans enough for the current sites and the pins together, the plan scores no worse than the current sites, each counted once, with or without the pins.
+- So the score can rise in just two cases. One is that a site has to be given up, for a smaller fleet or a new pin. The other is that there's a busy share, and vans that shared a site are parted.
+
+**Every call**
+
+- An answer that isn't held back is exactly the one that you'd get with no least gain.
+- Every valid call is answered. Any other is refused, for a reason that's true of it, and changes nothing. [hosts/go/standby.go](hosts/go/standby.go) lists the reasons.
+- It ends, and nothing overflows or panics. Running out of memory isn't covered.
+
+**Where the proofs stop.** They take the score's formula from region.stet, the workloads' and late callouts' from workloads.stet and figures.stet, the search's steps from [method.stet](method.stet), and what's refused from region.stet and request.stet. That those say what this page does is only tested, by worked examples and a separate plain version. The proofs don't say which reason is given if several are true. They end at the library's C interface.
 
 **The Go wrapper is only tested.** All that `Place` and `Assess` hand back is compared with a plain version in Go, on thousands of small random regions and at full size, with and without a busy share or a least gain. Other tests try each refusal (but not one for total callouts, which takes over 2 billion areas), numbers too wide for a narrower type, calls from several goroutines, and that the caller's slices are left alone. On Linux, one checks that a call frees its memory, and that if the library runs out, you get an error and your plan is unchanged.
 
