@@ -39,6 +39,17 @@ pub fn road(
   Sample { site_count: sites.size, times, callouts, target, penalty }
 }
 
+// A row of times for each site, with a target of 15.
+pub fn matrix(rows: [List<u32>], callouts: [u32]) -> Sample {
+  Sample {
+    site_count: rows.size,
+    times: rows.flat_map(row => row),
+    callouts,
+    target: 15,
+    penalty: 0,
+  }
+}
+
 // Narrow ranges of times make ties, and the widest makes scores that need nearly 64 bits.
 pub fn random_sample(edit rng: random.Rng) -> Sample {
   site_count = 1 + rng.below(10)

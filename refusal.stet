@@ -26,6 +26,8 @@ pub type Refusal =
   | busy_share_out_of_range
   // The least gain isn't from 0 to 10,000.
   | least_gain_out_of_range
+  // Every area's callouts are 0, so all plans would score the same. Only placing refuses this.
+  | no_callouts
 
 // The reason names something that's really wrong with the region.
 pub spec fn Refusal.is_true_of_region(self, region: Region) -> Bool {

@@ -1,6 +1,6 @@
 import random
 import ./cover { Responder }
-import ./plain { Sample, in_van_order, random_sample, road }
+import ./plain { Sample, in_van_order, matrix, random_sample, road }
 
 test "an assessment gives each area's two nearest vans, and shows where cover is weak" {
   sample = road([0, 10, 50], areas: [4, 15, 30], callouts: [1, 2, 3], penalty: 2)
@@ -245,4 +245,27 @@ test "allowing one more swap changes where just one van goes, from any start" (s
     expect List.filled_by(van_count, van => van).count(van => after[van] != before[van]) <= 1
     before = after
   }
+}
+
+// Sites 0 and 1 are in the first town, and site 2 is in the second.
+fn two_towns(callouts: [u32]) -> Sample { matrix([[5, 60], [6, 60], [60, 5]], callouts) }
+
+test "a forecast of all zeros moves no van, but one callout is enough" {
+  request = Request { van_count: 2, pinned: [1] }
+  expect placed(two_towns([0, 0]), request, [2, 0]) fails :no_callouts
+  expect placed(two_towns([0, 0]), Request { ..request, pinned: [] }, [2, 0]) fails :no_callouts
+  expect placement(two_towns([0, 1]), request, [2, 0])
+    == ([2, 1], Outcome { score: 5, swap_count: 0, is_finished: true })
+}
+
+test "a forecast of all zeros can still be assessed" {
+  sample = two_towns([0, 0])
+  var covers = sample.blank_covers(), figures = Figures {}
+  expect assess(sample.region(), [2, 0], edit covers, edit figures) == 0
+  expect figures == Figures { workloads: [0, 0], late_callouts: 0 }
+  expect covers.map(area => area.strength) == [:single, :single]
+}
+
+test "a region with no areas is refused for that, and not for its callouts" {
+  expect placed(matrix([[]], []), Request { van_count: 1, pinned: [] }, [0]) fails :empty_region
 }
