@@ -50,7 +50,7 @@ pub spec fn Refusal.is_true_of_plan(self, region: Region, sites: [Int], cover_co
   }
 }
 
-// The reason names something that's really wrong with the request.
+// The reason names something that's really wrong with asking this of the region.
 pub spec fn Refusal.is_true_of_request(self, region: Region, request: Request) -> Bool {
   match self {
     :no_vans => request.van_count <= 0
@@ -59,6 +59,7 @@ pub spec fn Refusal.is_true_of_request(self, region: Region, request: Request) -
     :more_pins_than_vans => distinct(request.pinned).size > request.van_count
     :negative_max_swaps => request.max_swaps is some(limit) and limit < 0
     :least_gain_out_of_range => not 0 <= request.least_gain <= 10_000
+    :no_callouts => region.callouts.size > 0 and not region.has_callouts()
     else => false
   }
 }

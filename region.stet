@@ -105,6 +105,10 @@ pub spec fn Region.has_sites(self, sites: [Int]) -> Bool {
   every site in sites { 0 <= site < @site_count }
 }
 
+pub spec fn Region.has_callouts(self) -> Bool {
+  any callouts in @callouts { callouts > 0 }
+}
+
 // The matrix is whole, and the score would fit in an Int even if every area had the slowest wait.
 // So would all of the callouts together.
 pub spec fn Region.is_valid(self) -> Bool {

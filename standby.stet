@@ -26,6 +26,7 @@ export fn place_vans(
   claim terminates
   claim succeeds
     == (region.is_valid()
+      and region.has_callouts()
       and request.is_valid(region)
       and region.has_sites(old sites)
       and covers.size == region.callouts.size)
@@ -36,6 +37,9 @@ export fn place_vans(
   claim if fails reason {
     reason.is_true_of_plan(region, sites, covers.size) or reason.is_true_of_request(region, request)
   }
+
+  // Vans are never sent anywhere on a forecast that gives them no work.
+  claim if succeeds { figures.workloads.sum() > 0 }
 
   claim if succeeds { request.is_met_by(region, sites) }
   claim if succeeds { positions.are_kept(old sites, sites) }
