@@ -17,6 +17,7 @@
 11. When a plan is held back, every van is at its current site, and all the figures are true of those sites.
 12. A plan that gains at least my least gain is never held back, however large the scores are.
 13. An answer that isn't held back is exactly the one that I'd get with no least gain.
+14. No van is placed on a forecast whose callouts are all 0.
 
 ## Other rules
 - A busy share that's out of range is refused with a reason of its own. So is a least gain that isn't from 0 to 10,000.
@@ -33,5 +34,5 @@
 - If a request is wrong in several ways, the refusal names one of them.
 - A wait of exactly the target is on time.
 - Pinning a site twice is the same as pinning it once.
-- A region with no areas is refused, since that most likely means that its data didn't load. One whose callouts are all 0 is accepted.
+- A region with no areas is refused, since that most likely means that its data didn't load.
 - A current site that isn't in the region is refused, and not dropped silently.

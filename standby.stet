@@ -143,6 +143,7 @@ export fn place_vans(
   if covers.size != region.callouts.size { fail :wrong_cover_size }
   check_request(region, request)
   check_sites(region, sites)
+  if scorer.total_callouts == 0 { fail :no_callouts }
 
   prove if region.busy_share == 0 or sites.all_distinct(site => site) {
     region.score(distinct(sites)) <= region.score(sites)

@@ -49,9 +49,23 @@ test "an assessment matches the plain version" (seed: u32) {
   expect figures == sample.figures(sites)
 }
 
+// If the sample that's drawn has data missing, this checks that it's refused, and then fills in as
+// little as it can.
+fn placeable_sample(edit rng: random.Rng) -> Sample {
+  var sample = random_sample(edit rng)
+  request = Request { van_count: 1 + rng.below(sample.site_count), pinned: [] }
+  current = sample.random_sites(rng.below(4), edit rng)
+  if sample.callouts.max() == 0 {
+    expect placed(sample, request, current) fails :no_callouts
+    sample.callouts[rng.below(sample.callouts.size)] = 1
+  }
+
+  sample
+}
+
 test "a placement keeps every rule, from any start" (seed: u32) {
   var rng = random.new(seed)
-  sample = random_sample(edit rng)
+  sample = placeable_sample(edit rng)
   van_count = 1 + rng.below(sample.site_count)
   pinned = sample.random_sites(rng.below(van_count + 1), edit rng)
   current = sample.random_sites(rng.below(sample.site_count + 2), edit rng)
@@ -91,7 +105,7 @@ fn placement(sample: Sample, request: Request, current: [Int]) -> (List<Int>, Ou
 
 test "a whole placement matches the plain version" (seed: u32) {
   var rng = random.new(seed)
-  sample = random_sample(edit rng)
+  sample = placeable_sample(edit rng)
 
   // Few vans and fewer pins leave room for several swaps.
   van_count = 1 + rng.below(sample.site_count.ceil_div(each(1, 2)))
@@ -114,7 +128,7 @@ test "a whole placement matches the plain version" (seed: u32) {
 
 test "a plan is held back from the first least gain that it falls short of" (seed: u32) {
   var rng = random.new(seed)
-  sample = random_sample(edit rng)
+  sample = placeable_sample(edit rng)
   current = Set.of(sample.random_sites(1 + rng.below(4), edit rng)).keys()
   request = Request { van_count: current.size, pinned: current[..rng.below(2)] }
   (sites, outcome) = placement(sample, request, current)
@@ -201,7 +215,7 @@ test "a new pin gets a van even if that makes the score worse" {
 
 test "nobody moves if no callouts are expected" {
   sample = road([0, 10, 20], areas: [0], callouts: [0])
-  expect placed(sample, Request { van_count: 2, pinned: [] }, [2, 1]) == [2, 1]
+  expect placed(sample, Request { van_count: 2, pinned: [] }, [2, 1]) fails :no_callouts
 }
 
 test "an island gets a van if the largest time stands for no road" {
@@ -231,7 +245,7 @@ test "in a smaller fleet, only the van whose site is given up changes town" {
 
 test "allowing one more swap changes where just one van goes, from any start" (seed: u32) {
   var rng = random.new(seed)
-  sample = random_sample(edit rng)
+  sample = placeable_sample(edit rng)
   van_count = 1 + rng.below(sample.site_count.ceil_div(2))
   pinned = sample.random_sites(rng.below(van_count.ceil_div(2) + 1), edit rng)
   current = sample.random_sites(van_count + each(-1, 0, 1), edit rng)

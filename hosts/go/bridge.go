@@ -210,6 +210,8 @@ func refusalError(refusal *C.standby_Refusal) error {
 		return ErrBusyShare
 	case C.standby_Refusal_least_gain_out_of_range:
 		return ErrLeastGain
+	case C.standby_Refusal_no_callouts:
+		return ErrNoCallouts
 	case C.standby_Refusal_unknown_site:
 		return fmt.Errorf("%w %d", ErrUnknownSite, *(*int64)(unsafe.Pointer(&refusal.anon0)))
 	}

@@ -212,6 +212,18 @@ func randomRegion(random *rand.Rand) Region {
 	return region
 }
 
+// If the region that's drawn has no callouts, placeableRegion checks that it's refused, and then
+// gives it one.
+func placeableRegion(t *testing.T, random *rand.Rand) Region {
+	t.Helper()
+	region := randomRegion(random)
+	if slices.Max(region.Callouts) == 0 {
+		expectRefused(t, region, Request{VanCount: 1}, ErrNoCallouts, 0)
+		region.Callouts[random.Intn(len(region.Callouts))] = 1
+	}
+	return region
+}
+
 // The same site may come up more than once.
 func randomSites(random *rand.Rand, region Region, count int) []int {
 	sites := make([]int, count)
@@ -270,7 +282,7 @@ func TestPlaceMatchesThePlainVersion(t *testing.T) {
 	zero, one, two := 0, 1, 2
 	for seed := range int64(2000) {
 		random := rand.New(rand.NewSource(seed))
-		region := randomRegion(random)
+		region := placeableRegion(t, random)
 		vanCount := 1 + random.Intn(region.SiteCount)
 		pinned := randomSites(random, region, random.Intn(1+random.Intn(vanCount+1)))
 		current := randomSites(random, region, random.Intn(2*vanCount+2))
@@ -294,7 +306,7 @@ func TestAReplanWithALeastGainMatchesThePlainVersion(t *testing.T) {
 	one := 1
 	for seed := range int64(2000) {
 		random := rand.New(rand.NewSource(seed))
-		region := randomRegion(random)
+		region := placeableRegion(t, random)
 		region.BusyShare = random.Intn(2) * random.Intn(100)
 		current := random.Perm(region.SiteCount)[:1+random.Intn(1+region.SiteCount/2)]
 		request := Request{VanCount: len(current), Pinned: current[:random.Intn(2)]}

@@ -11,7 +11,8 @@ type Region struct {
 	SiteCount int
 	// Times[site*len(Callouts)+area] is the travel time from a site to an area.
 	Times []uint32
-	// Callouts has the callouts that are expected in each area.
+	// Callouts has the callouts that are expected in each area. If they're all 0, Place returns
+	// ErrNoCallouts, but Assess still works.
 	Callouts []uint32
 	// A wait is long if it's more than Target.
 	Target uint32
@@ -99,6 +100,7 @@ var (
 	ErrMaxSwaps      = errors.New("standby: MaxSwaps is negative")
 	ErrBusyShare     = errors.New("standby: BusyShare must be from 0 to 99")
 	ErrLeastGain     = errors.New("standby: LeastGain must be from 0 to 10,000")
+	ErrNoCallouts    = errors.New("standby: every area's callouts are 0")
 )
 
 // Place replaces Sites, which has where the vans wait now, with where they should, and fills in
