@@ -283,3 +283,33 @@ test "a forecast of all zeros can still be assessed" {
 test "a region with no areas is refused for that, and not for its callouts" {
   expect placed(matrix([[]], []), Request { van_count: 1, pinned: [] }, [0]) fails :empty_region
 }
+
+// Site 1 is only a little better than site 0, and site 3 is no use.
+fn small_gain() -> Sample {
+  matrix([[200, 900], [199, 900], [900, 10], [900, 900]], [1, 1])
+}
+
+test "a least gain still counts with a smaller or larger fleet, a shared site or a new pin" {
+  starts: List<(List<Int>, List<Int>)> = [([0, 2, 3], []), ([0], []), ([0, 0], []), ([0, 3], [2])]
+  for (current, pinned) in starts {
+    expect placement(small_gain(), Request { van_count: 2, pinned, least_gain: 48 }, current)
+      == ([0, 2], Outcome { score: 210, swap_count: 0, is_finished: false, is_held_back: true })
+    expect placement(small_gain(), Request { van_count: 2, pinned, least_gain: 47 }, current)
+      == ([1, 2], Outcome { score: 209, swap_count: 1, is_finished: true })
+  }
+}
+
+test "nothing is held back if no swap is allowed" {
+  request = Request { van_count: 2, pinned: [], max_swaps: 0, least_gain: 48 }
+  expect placement(small_gain(), request, [0])
+    == ([0, 2], Outcome { score: 210, swap_count: 0, is_finished: false })
+}
+
+test "swaps can be held back with one current site, but not with none" {
+  sample = matrix([[1, 20], [10, 10], [20, 1]], [1, 1])
+  request = Request { van_count: 2, pinned: [], least_gain: 10_000 }
+  expect placement(sample, request, [])
+    == ([2, 0], Outcome { score: 2, swap_count: 1, is_finished: true })
+  expect placement(sample, request, [1])
+    == ([1, 0], Outcome { score: 11, swap_count: 0, is_finished: false, is_held_back: true })
+}
