@@ -39,6 +39,10 @@ pub fn keep(current: [Int], edit sites: [Int]) {
   claim are_kept(current, sites)
   claim only_trade_to_stay(current, old sites, sites)
   claim if old sites == current and current.all_distinct(site => site) { sites == current }
+  claim if are_kept(current, old sites) and (old sites).all_distinct(site => site) {
+    sites == old sites
+  }
+
   claim if current.all_distinct(site => site) {
     moved_count(current, sites) <= moved_count(current, old sites)
   }

@@ -1,18 +1,19 @@
-// Rules that compare two placements. Only the prover uses these functions.
+// Rules that compare placements. Only the prover uses these functions.
 
 import ./cover { Cover }
 import ./figures { Figures }
 import ./method
 import ./region { Region }
-import ./request { Request, repeats_add_nothing }
+import ./request { Request }
 import ./standby { place_vans }
 import ./swaps { Outcome }
 
 // Everything that a placement hands back.
 data Answer { sites: List<Int>, covers: List<Cover>, figures: Figures, outcome: Outcome }
 
-// A plan that gains less than the least gain is held back, if the vans may stay. In every other
-// case, the answer is exactly the one with no least gain.
+// The forced plan is the answer with a swap limit of 0. If there are current sites, swaps that gain
+// too little on it are held back, and it's the answer. In every other case, the answer is exactly
+// the one with no least gain.
 pub fn least_gain_only_holds_back(
   region: Region,
   request: Request,
@@ -23,6 +24,7 @@ pub fn least_gain_only_holds_back(
 
   asked = answer(region, request, current, blank_covers)
   free = answer(region, Request { ..request, least_gain: 0 }, current, blank_covers)
+  forced = answer(region, Request { ..request, max_swaps: 0 }, current, blank_covers)
 
   // The search never reads the least gain, so both calls start and end in the same place.
   spec start = method.first_plan(region, request, current)
@@ -37,18 +39,19 @@ pub fn least_gain_only_holds_back(
     prove asked.figures == free.figures
   }
 
-  prove if request.is_met_by(region, current) {
-    (free.sites != current) == (free.outcome.swap_count > 0)
-  } by {
-    repeats_add_nothing(current, request.pinned)
+  spec gains_too_little =
+    10_000 * (forced.outcome.score - free.outcome.score) < request.least_gain * forced.outcome.score
+
+  held_back = Outcome {
+    score: forced.outcome.score,
+    swap_count: 0,
+    is_finished: false,
+    is_held_back: true,
   }
 
-  spec gains_too_little = 10_000 * (region.score(current) - free.outcome.score)
-    < request.least_gain * region.score(current)
-
   proof_only(
-    if request.is_met_by(region, current) and free.sites != current and gains_too_little {
-      asked.outcome.is_held_back
+    if current.size > 0 and free.outcome.swap_count > 0 and gains_too_little {
+      asked == Answer { ..forced, outcome: held_back }
     } else {
       asked == free and not asked.outcome.is_held_back
     }

@@ -106,18 +106,29 @@ export fn place_vans(
     sites == old sites or result.score < region.score(old sites)
   }
 
-  // Nobody moves if a plan is held back, so the figures above are those of the current sites.
-  claim if succeeds and result.is_held_back {
-    sites == old sites and result.swap_count == 0 and not result.is_finished
+  // The search starts from the forced plan, which has only the moves that the request forces.
+  spec start = method.first_plan(region, request, old sites)
+
+  // Whatever else has changed, vans that are out there only go beyond that if it's worth it.
+  claim if succeeds and (old sites).size > 0 and sites != start {
+    10_000 * (region.score(start) - result.score) >= request.least_gain * region.score(start)
   }
 
-  claim if succeeds and (request.least_gain == 0 or not request.is_met_by(region, old sites)) {
+  claim if succeeds and result.is_held_back {
+    sites == start and result.swap_count == 0 and not result.is_finished
+  }
+
+  claim if succeeds and result.is_held_back and request.is_met_by(region, old sites) {
+    sites == old sites
+  }
+
+  claim if succeeds and (request.least_gain == 0 or (old sites).is_empty()) {
     not result.is_held_back
   }
 
-  // Unless it's held back, the answer is where the search ends, with the vans in a fixed order.
-  spec start = method.first_plan(region, request, old sites)
+  claim if succeeds and result.swap_count == 0 { sites == start }
 
+  // Unless it's held back, the answer is where the search ends, with the vans in a fixed order.
   claim if succeeds and not result.is_held_back {
     swaps.stops_after(region, request, start, result.swap_count)
       and method.plan(region, request, old sites, result.swap_count) is some(found)
@@ -125,16 +136,16 @@ export fn place_vans(
       and result.score == region.score(found)
   }
 
-  // It's held back exactly when the vans may stay, and the search's plan gains too little.
+  // It's held back exactly when there are current sites, and the swaps gain too little.
   claim if succeeds {
     every count: Int {
       if swaps.stops_after(region, request, start, count)
           and method.plan(region, request, old sites, count) is some(found) {
         result.is_held_back
-          == (request.is_met_by(region, old sites)
+          == ((old sites).size > 0
             and count > 0
-            and 10_000 * (region.score(old sites) - region.score(found))
-              < request.least_gain * region.score(old sites))
+            and 10_000 * (region.score(start) - region.score(found))
+              < request.least_gain * region.score(start))
       }
     }
   }
