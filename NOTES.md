@@ -1,8 +1,5 @@
 # Notes
 
-## Open questions
-- **What should a least gain do when the current sites don't meet the request?** That's when the number of vans changes, a new site is pinned, or two vans share a site. The ticket would hold back a small gain or a loss there too, but staying put would break rule 1. So nothing is held back, and the answer is the one with no least gain, even if some of its swaps gain very little. The alternative is to make only the moves that are forced, but the ticket allows no such third answer.
-
 ## Rules that must always hold
 1. I get exactly as many sites as I asked for, all different, and every site that I pinned is among them.
 2. Each area's first van is its nearest, and its backup is the nearest of the others.
@@ -14,14 +11,13 @@
 8. The count of swaps that I'm told is the number that were made, and never more than my limit. If my current plan meets my request, no more vans move than that.
 9. Each van starts the search at its own site, unless it has lost that, and goes where its own swaps take it. Vans only trade their new sites so that one of them can stay where it is.
 10. The workloads add up to exactly the region's callouts, and each is less than one callout from its exact share.
-11. When a plan is held back, every van is at its current site, and all the figures are true of those sites.
-12. A plan that gains at least my least gain is never held back, however large the scores are.
+11. When swaps are held back, I get the forced plan, which is the one that a swap limit of 0 gives, van for van. All the figures are true of its sites.
+12. If I have current sites, swaps are held back exactly when they gain less than my least gain on the forced plan, however large the scores are. With none, nothing is held back.
 13. An answer that isn't held back is exactly the one that I'd get with no least gain.
 14. No van is placed on a forecast whose callouts are all 0.
 
 ## Other rules
 - A busy share that's out of range is refused with a reason of its own. So is a least gain that isn't from 0 to 10,000.
-- If my current plan meets my request, and the search finds a different one within any swap limit, that's held back when 10,000 × (current score − new score) < least gain × current score, with no rounding. The outcome then says 0 swaps, not finished, and held back.
 - "No road" counts in full as a backup's time.
 - Every step of the search compares the rounded score, so two plans that round to the same number tie.
 - Two vans at one site back each other up in an assessment. Placing parts them, even if that scores worse.

@@ -90,15 +90,16 @@ Times and callouts are whole numbers, in any units. A region is refused if its s
 
 **The search** starts from the current and pinned sites. While there are too few, it adds the site that helps most, and while there are too many, it gives up the unpinned one that's missed least. Then it makes the best swap of an unpinned site for a free one, until none helps or it has made `MaxSwaps` of them. The result needn't be the best possible plan, since moving two vans at once might still help.
 
-**The least gain** stops vans from moving for next to nothing. `LeastGain` is in hundredths of a percent, so 50 is half a percent. It's 0 unless you set it, and may be 0 to 10,000. The search runs as usual, within `MaxSwaps`. If it finds a different plan, that's held back when, with no rounding,
+**The least gain** stops vans from moving for next to nothing. `LeastGain` is in hundredths of a percent, so 50 is half a percent. It's 0 unless you set it, and may be 0 to 10,000. Gain is measured from the **forced plan**, which is the one that you'd get with a `MaxSwaps` of 0. If your current sites meet the request, that's just those sites. The search runs as usual, within `MaxSwaps`. If it makes any swaps, they're all held back when, with no rounding,
 
-    10,000 × (current score − new score) < LeastGain × current score
+    10,000 × (forced plan's score − new score) < LeastGain × forced plan's score
 
-The vans then stay where they are, and you get those sites' score, cover, workloads and late callouts. The outcome has 0 swaps, isn't `Finished`, and is `HeldBack`. Any other answer is the one that you'd get with no least gain.
+You then get the forced plan, van for van, with its own score, cover, workloads and late callouts. The outcome has 0 swaps, isn't `Finished`, and is `HeldBack`. Any other answer is the one that you'd get with no least gain.
 
+- **`HeldBack` only means that no van moved if your current sites met the request.** If you change the number of vans, pin a new site or have two vans at one site, the forced moves are still made. So always act on `Sites`.
 - **Calling again won't finish a plan that's held back,** since the same call gives the same answer. A loop that calls until `Finished` has to stop at `HeldBack` too. To get the plan anyway, lower `LeastGain`.
 - The gain is that of the whole call, and not of each swap. So a low `MaxSwaps` can hold back a plan that more swaps would have made worth the move.
-- Nothing is held back unless the current sites already meet the request. If you have none, change the number of vans, pin a new site or have two vans at one site, you get the usual answer, with all of its swaps.
+- With no current sites, nothing is held back, even if there are pins.
 
 **A van** is a position in `Sites`. One whose site is still chosen stays there, or if several shared it, the first does. One whose site is swapped for another goes to that one. New pins and added sites go to the vans that have no site of their own. A smaller fleet loses its last positions, and if one of their sites is kept, another van goes there. The library doesn't know how far apart the sites are, so a different pairing of vans and sites may mean less driving.
 
@@ -128,21 +129,26 @@ These hold for every input to the Stet library, at any busy share. The claims ar
 - It says `Finished` exactly when no move of one unpinned van to a free site would improve the score. It only stops short if it has made `MaxSwaps` swaps, or the plan is held back.
 - A van whose site is still chosen stays there, unless it leaves the fleet or an earlier van shared the site. Any other goes where its own swaps take it, unless it trades with a van that can then stay.
 
+**The least gain**
+
+- If you have current sites, swaps are held back exactly when they gain less than the least gain on the forced plan, however large the scores are. With none, they never are.
+- You then get the same sites, score, cover and figures as with a `MaxSwaps` of 0, van for van.
+- An answer that isn't held back is exactly the one that you'd get with no least gain.
+
 **If the current sites meet the request**
 
 - They either come back unchanged, or the new plan scores strictly better.
 - No more vans move than the count of swaps.
-- A different plan is held back exactly when it gains less than the least gain, however large the scores are. Every van then stays at its current site, and the score, cover and figures are true of those sites.
+- If swaps are held back, every van stays at its current site.
 
 **If they don't**
 
-- Nothing is held back, and vans can move even if `MaxSwaps` is 0. Apart from pins, there's at most one new site for each swap, and one for each van that's left over once the current sites and the pins all have one.
+- Vans can move even if `MaxSwaps` is 0, or swaps are held back. Apart from pins, there's at most one new site for each swap, and one for each van that's left over once the current sites and the pins all have one.
 - If there are vans enough for the current sites and the pins together, the plan scores no worse than the current sites, each counted once, with or without the pins.
 - So the score can rise in just two cases. One is that a site has to be given up, for a smaller fleet or a new pin. The other is that there's a busy share, and vans that shared a site are parted.
 
 **Every call**
 
-- An answer that isn't held back is exactly the one that you'd get with no least gain.
 - Every valid call is answered. Any other is refused, for a reason that's true of it, and changes nothing. [hosts/go/standby.go](hosts/go/standby.go) lists the reasons.
 - No van is placed on a forecast whose callouts are all 0.
 - It ends, and nothing overflows or panics. Running out of memory isn't covered.
@@ -158,7 +164,7 @@ These hold for every input to the Stet library, at any busy share. The claims ar
 | File | What it has |
 |-|-|
 | standby.stet | The two exports, and their claims |
-| proved.stet | The claim that compares placing with and without a least gain |
+| proved.stet | The claim that compares placing with a least gain, with none, and with no swaps |
 | region.stet, request.stet, refusal.stet | The inputs, the definition of the score, and the reasons to refuse |
 | scorer.stet, cover.stet | Costs that can't overflow, and each area's nearest two vans |
 | greedy.stet, swaps.stet, moves.stet | The first plan, the search, and quick scores for their moves |

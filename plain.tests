@@ -190,21 +190,19 @@ pub fn Sample.search(self, pinned: [Int], start: [Int], max_swaps: Int?) -> (Lis
   (sites, Outcome { score: @score(sites), swap_count, is_finished })
 }
 
-// Takes the answer with no least gain, and returns the one with it.
+// Takes the sites with a swap limit of 0 and the answer with no least gain, and returns the answer
+// with it.
 pub fn Sample.after_least_gain(
   self,
   least_gain: Int,
-  pinned: [Int],
   current: [Int],
+  forced: [Int],
   answer: (List<Int>, Outcome),
 ) -> (List<Int>, Outcome) {
-  (sites, _) = answer
-  would_do = current.size == sites.size
-    and Set.of(current).size == current.size
-    and pinned.all(pin => current.has(pin))
-  if not would_do or sites == current { return answer }
+  (sites, outcome) = answer
+  if current.is_empty() or outcome.swap_count == 0 { return answer }
 
-  score = @score(current)
+  score = @score(forced)
   if 10_000 * i128(score - @score(sites)) >= least_gain * i128(score) { return answer }
-  (current, Outcome { score, swap_count: 0, is_finished: false, is_held_back: true })
+  (forced, Outcome { score, swap_count: 0, is_finished: false, is_held_back: true })
 }

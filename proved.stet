@@ -11,6 +11,10 @@ import ./swaps { Outcome }
 // Everything that a placement hands back.
 data Answer { sites: List<Int>, covers: List<Cover>, figures: Figures, outcome: Outcome }
 
+spec fn Answer.is_right(self, region: Region) -> Bool {
+  cover.all_right(@covers, region, @sites) and @figures.are_right(region, @sites, @covers)
+}
+
 // The forced plan is the answer with a swap limit of 0. If there are current sites, swaps that gain
 // too little on it are held back, and it's the answer. In every other case, the answer is exactly
 // the one with no least gain.
@@ -26,7 +30,7 @@ pub fn least_gain_only_holds_back(
   free = answer(region, Request { ..request, least_gain: 0 }, current, blank_covers)
   forced = answer(region, Request { ..request, max_swaps: 0 }, current, blank_covers)
 
-  // The search never reads the least gain, so both calls start and end in the same place.
+  // The search never reads the least gain, so the first two calls start and end alike.
   spec start = method.first_plan(region, request, current)
   prove swaps.stops_after(region, request, start, free.outcome.swap_count)
   if not asked.outcome.is_held_back {
@@ -35,8 +39,9 @@ pub fn least_gain_only_holds_back(
     )
     prove asked.sites == free.sites
     prove asked.outcome == free.outcome
-    prove asked.covers == free.covers
-    prove asked.figures == free.figures
+    proof sites_settle_the_rest(region, asked, free)
+  } else {
+    proof sites_settle_the_rest(region, asked, forced)
   }
 
   spec gains_too_little =
@@ -62,4 +67,11 @@ fn answer(region: Region, request: Request, current: [Int], blank_covers: [Cover
   var sites = copy current, covers = copy blank_covers, figures = Figures {}
   outcome = place_vans(region, request, edit sites, edit covers, edit figures)
   Answer { sites, covers, figures, outcome }
+}
+
+// There's only one right cover, and one right set of figures, for a list of sites.
+proof fn sites_settle_the_rest(region: Region, one: Answer, other: Answer) {
+  require one.sites == other.sites, one.is_right(region), other.is_right(region)
+  claim one.covers == other.covers
+  claim one.figures == other.figures
 }

@@ -8,7 +8,7 @@ pub data Request {
   pinned: [Int],
   // The search stops after this many swaps. With none, it goes on until it's finished.
   max_swaps: Int? = none,
-  // The vans stay put unless a plan lowers their score by this many hundredths of a percent.
+  // The swaps have to lower the forced plan's score by this many hundredths of a percent.
   least_gain: Int = 0,
 }
 
@@ -42,8 +42,8 @@ pub spec fn Request.spare_vans(self, sites: [Int]) -> Int {
 }
 
 // Going from one score to the other gains less than the least gain. Nothing is rounded.
-pub fn Request.gains_too_little(self, current_score: Int, new_score: Int) -> Bool {
-  10_000 * (i128(current_score) - new_score) < i128(@least_gain) * current_score
+pub fn Request.gains_too_little(self, forced_score: Int, new_score: Int) -> Bool {
+  10_000 * (i128(forced_score) - new_score) < i128(@least_gain) * forced_score
 }
 
 // The first mention of each site.

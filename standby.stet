@@ -14,8 +14,8 @@ import ./scorer { Scorer }
 import ./swaps { Outcome, no_swap_improves }
 
 // Rewrites `sites` from where the vans wait now to where they should, and fills in each area's
-// cover and the figures. The current list may have any length, and may repeat a site. If it meets
-// the request, and the new plan gains less than the request's least gain, the vans stay put.
+// cover and the figures. The current list may have any length, and may repeat a site. If it isn't
+// empty, and the swaps gain less than the request's least gain, only the forced moves are made.
 export fn place_vans(
   region: Region,
   request: Request,
@@ -168,14 +168,11 @@ export fn place_vans(
 
   var chosen = greedy.starting_sites(scorer, request, sites)
 
-  // The first plan only differs from the current one if that doesn't meet the request. Then some
-  // van has to move, whatever it gains.
-  may_stay = chosen == sites
-
   // A swap moves the van at that position, so the sites have to be in the vans' order first.
   spec first_sites = chosen
   positions.keep(sites, edit chosen)
   proof swaps.order_does_not_matter(region, request, first_sites, chosen)
+  forced = chosen
   spec known = sites + request.pinned
   var outcome = swaps.improve(scorer, request, edit chosen)
 
@@ -196,11 +193,11 @@ export fn place_vans(
   // A new site came either from the first plan or from a swap.
   prove positions.new_count(known, unordered) <= request.spare_vans(sites) + outcome.swap_count
 
-  if request.least_gain > 0 and may_stay and chosen != sites {
-    score = cover.assign(scorer, sites, edit covers)
+  if request.least_gain > 0 and sites.size > 0 and outcome.swap_count > 0 {
+    score = cover.assign(scorer, forced, edit covers)
     if request.gains_too_little(score, outcome.score) {
-      proof swaps.went_on(region, request.pinned, sites, 0, outcome.swap_count)
-      chosen = sites
+      proof swaps.went_on(region, request.pinned, forced, 0, outcome.swap_count)
+      chosen = forced
       outcome = Outcome { score, swap_count: 0, is_finished: false, is_held_back: true }
     }
   }

@@ -121,7 +121,7 @@ test "a whole placement matches the plain version" (seed: u32) {
 
     for least_gain in [1, rng.below(10_001), 10_000] {
       expect placement(sample, Request { van_count, pinned, max_swaps, least_gain }, current)
-        == sample.after_least_gain(least_gain, pinned, current, answer)
+        == sample.after_least_gain(least_gain, current, start, answer)
     }
   }
 }
@@ -129,12 +129,15 @@ test "a whole placement matches the plain version" (seed: u32) {
 test "a plan is held back from the first least gain that it falls short of" (seed: u32) {
   var rng = random.new(seed)
   sample = placeable_sample(edit rng)
-  current = Set.of(sample.random_sites(1 + rng.below(4), edit rng)).keys()
-  request = Request { van_count: current.size, pinned: current[..rng.below(2)] }
+  planned = Set.of(sample.random_sites(1 + rng.below(4), edit rng)).keys()
+  request = Request { van_count: planned.size, pinned: planned[..rng.below(2)] }
+  others = sample.random_sites(1 + rng.below(5), edit rng)
+  current = if each(true, false) { planned } else { others }
   (sites, outcome) = placement(sample, request, current)
-  if sites == current { return }
+  forced = placed(sample, Request { ..request, max_swaps: 0 }, current)
+  if sites == forced { return }
 
-  score = sample.score(current)
+  score = sample.score(forced)
   gain = Int(10_000 * i128(score - outcome.score) / score)
   expect placement(sample, Request { ..request, least_gain: gain }, current) == (sites, outcome)
   if gain == 10_000 { return }
@@ -143,7 +146,7 @@ test "a plan is held back from the first least gain that it falls short of" (see
   too_much = Request { ..request, least_gain: gain + 1 }
   expect place_vans(sample.region(), too_much, edit held, edit covers, edit figures)
     == Outcome { score, swap_count: 0, is_finished: false, is_held_back: true }
-  expect held == current and covers == sample.covers(current) and figures == sample.figures(current)
+  expect held == forced and covers == sample.covers(forced) and figures == sample.figures(forced)
 }
 
 test "adding or giving up a site isn't a swap, and a later swap can undo it" {

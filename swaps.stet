@@ -13,7 +13,7 @@ pub data Outcome {
   swap_count: Int,
   // This is false if a swap would still help: the search reached `max_swaps`, or was held back.
   is_finished: Bool,
-  // The search found a better plan, but it gained less than `least_gain`, so nobody moved.
+  // The search's swaps gained less than `least_gain`, so only the forced moves were made, if any.
   is_held_back: Bool = false,
 }
 

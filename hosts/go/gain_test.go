@@ -66,7 +66,6 @@ func TestAForcedMoveIsNeverHeldBack(t *testing.T) {
 		{Request{VanCount: 2, Pinned: []int{3}}, []int{1, 0}, []int{3, 0}},
 		{Request{VanCount: 2}, []int{1, 1}, []int{1, 0}},
 		{Request{VanCount: 2}, []int{1, 0, 0}, []int{1, 0}},
-		{Request{VanCount: 2}, []int{3, 3}, []int{1, 0}},
 	} {
 		free := Plan{Sites: test.current}
 		outcome, err := free.Place(busyRegion(30), test.request)
@@ -76,6 +75,45 @@ func TestAForcedMoveIsNeverHeldBack(t *testing.T) {
 		test.request.LeastGain = 10_000
 		expectEqual(t, mustPlace(t, busyRegion(30), test.request, outcome, test.current...), free)
 	}
+}
+
+func TestVansArePartedEvenIfTheSwapAfterThatIsHeldBack(t *testing.T) {
+	region := busyRegion(30)
+	expectEqual(t, mustPlace(t, region, twoVans, finishedAfterOne, 3, 3).Sites, []int{1, 0})
+
+	plan := mustPlace(t, region, Request{VanCount: 2, LeastGain: 10_000}, heldBack, 3, 3)
+	expectEqual(t, plan, plainPlan(region, []int{3, 0}))
+}
+
+func TestTheGainIsMeasuredFromTheForcedPlan(t *testing.T) {
+	region := matrix([][]uint32{{200, 900}, {199, 900}, {900, 10}, {900, 900}}, 1, 1)
+	for _, test := range []struct{ current, pinned []int }{
+		{[]int{0, 2, 3}, nil},
+		{[]int{0}, nil},
+		{[]int{0, 0}, nil},
+		{[]int{0, 3}, []int{2}},
+	} {
+		request := Request{VanCount: 2, Pinned: test.pinned, LeastGain: 47}
+		plan := mustPlace(t, region, request, finishedAfterOne, test.current...)
+		expectEqual(t, summaryOf(plan), summary{[]int{1, 2}, 209, []int64{1, 1}, 1})
+
+		request.LeastGain = 48
+		plan = mustPlace(t, region, request, heldBack, test.current...)
+		expectEqual(t, summaryOf(plan), summary{[]int{0, 2}, 210, []int64{1, 1}, 1})
+
+		request.MaxSwaps = new(int)
+		expectEqual(t, mustPlace(t, region, request, stoppedAtOnce, test.current...), plan)
+	}
+}
+
+func TestSwapsAreOnlyHeldBackIfThereIsACurrentSite(t *testing.T) {
+	region := matrix([][]uint32{{1, 20}, {10, 10}, {20, 1}}, 1, 1)
+	request := Request{VanCount: 2, LeastGain: 10_000}
+	plan := mustPlace(t, region, request, finishedAfterOne)
+	expectEqual(t, summaryOf(plan), summary{[]int{2, 0}, 2, []int64{1, 1}, 0})
+
+	plan = mustPlace(t, region, request, heldBack, 1)
+	expectEqual(t, summaryOf(plan), summary{[]int{1, 0}, 11, []int64{1, 1}, 0})
 }
 
 func TestAPinThatHasAVanForcesNoMove(t *testing.T) {
@@ -102,9 +140,11 @@ func TestAGainIsComparedExactly(t *testing.T) {
 		{1 << 31, []uint32{math.MaxUint32, 1}, 10_000, heldBack, 0, math.MaxUint32 << 31},
 	} {
 		region := Region{SiteCount: 2, Times: test.times, Callouts: []uint32{test.callouts}}
-		plan := mustPlace(t, region, Request{VanCount: 1, LeastGain: test.leastGain}, test.want, 0)
-		expectEqual(t, plan.Sites, []int{test.site})
-		expectEqual(t, plan.Score, test.score)
+		for _, current := range [][]int{{0}, {0, 0}} {
+			plan := mustPlace(t, region, Request{VanCount: 1, LeastGain: test.leastGain}, test.want, current...)
+			expectEqual(t, plan.Sites, []int{test.site})
+			expectEqual(t, plan.Score, test.score)
+		}
 	}
 }
 

@@ -173,18 +173,16 @@ func plainSearch(region Region, request Request, current []int) ([]int, Outcome)
 
 func plainPlace(region Region, request Request, current []int) ([]int, Outcome) {
 	sites, outcome := plainSearch(region, request, current)
-	lacks := func(pin int) bool { return !slices.Contains(current, pin) }
-	wouldDo := len(current) == request.VanCount &&
-		len(slices.Compact(sorted(current))) == len(current) &&
-		!slices.ContainsFunc(request.Pinned, lacks)
-	if !wouldDo || slices.Equal(sites, current) {
+	if len(current) == 0 || outcome.SwapCount == 0 {
 		return sites, outcome
 	}
 
-	score := plainScore(region, current)
+	request.MaxSwaps = new(int)
+	forced, _ := plainSearch(region, request, current)
+	score := plainScore(region, forced)
 	gain := big.NewRat(score-plainScore(region, sites), score)
 	if gain.Cmp(big.NewRat(int64(request.LeastGain), 10_000)) < 0 {
-		return current, Outcome{HeldBack: true}
+		return forced, Outcome{HeldBack: true}
 	}
 	return sites, outcome
 }
@@ -301,7 +299,7 @@ func TestPlaceMatchesThePlainVersion(t *testing.T) {
 	}
 }
 
-// Few random starts meet their request, and only those can be held back.
+// Few random starts meet their request, as most real ones do.
 func TestAReplanWithALeastGainMatchesThePlainVersion(t *testing.T) {
 	one := 1
 	for seed := range int64(2000) {

@@ -31,9 +31,10 @@ type Request struct {
 	// If MaxSwaps isn't nil, the search stops after that many swaps, which may be 0. Moves that
 	// VanCount or Pinned force aren't swaps, and nor is parting vans that share a site.
 	MaxSwaps *int
-	// LeastGain is in hundredths of a percent, from 0 to 10,000. A new plan that would lower the
-	// current sites' score by less is held back, and the vans stay where they are. Nothing is held
-	// back if a move is forced: by VanCount, by Pinned, or by vans that share a site.
+	// LeastGain is in hundredths of a percent, from 0 to 10,000. Gain is measured from the forced
+	// plan, which is the one that a MaxSwaps of 0 would give. That's just the current sites if they
+	// meet the request. If the swaps together lower its score by less, they're all held back. With
+	// no current sites, nothing is held back.
 	LeastGain int
 }
 
@@ -43,8 +44,11 @@ type Outcome struct {
 	// Finished means that no single swap would improve the score. It's false only if the search
 	// reached MaxSwaps, and then another call carries on from there, or if HeldBack is true.
 	Finished bool
-	// HeldBack means that the search found a better plan, but it gained less than LeastGain. The
-	// plan is that of the current sites, SwapCount is 0, and the same call again won't finish it.
+	// HeldBack means that the search's swaps gained less than LeastGain. The plan is the forced
+	// plan, SwapCount is 0, and the same call again won't finish it.
+	//
+	// It only means that no van moved if the current sites met the request. A change of VanCount,
+	// a new pin or a shared site can still move vans, so always act on Plan.Sites.
 	HeldBack bool
 }
 
