@@ -28,6 +28,8 @@ pub type Refusal =
   | least_gain_out_of_range
   // Every area's callouts are 0, so all plans would score the same. Only placing refuses this.
   | no_callouts
+  // There are several areas, and this site's time to each is 0, so it was never filled in.
+  | site_without_times(Int)
 
 // The reason names something that's really wrong with the region.
 pub spec fn Refusal.is_true_of_region(self, region: Region) -> Bool {

@@ -316,3 +316,25 @@ test "swaps can be held back with one current site, but not with none" {
   expect placement(sample, request, [1])
     == ([1, 0], Outcome { score: 11, swap_count: 0, is_finished: false, is_held_back: true })
 }
+
+fn assessed(sample: Sample, sites: [Int]) -> Int {
+  var covers = sample.blank_covers(), figures = Figures {}
+  assess(sample.region(), sites, edit covers, edit figures) catch refusal {
+    expect covers == sample.blank_covers() and figures == Figures {}
+    fail refusal
+  }
+}
+
+test "a site whose times were never filled in is refused, even if no van is there" {
+  sample = matrix([[5, 60], [60, 5], [0, 0]], [100, 100])
+  expect placed(sample, Request { van_count: 2, pinned: [] }, [0, 1]) fails :site_without_times(2)
+  expect assessed(sample, [0, 1]) fails :site_without_times(2)
+}
+
+test "a site may be 0 from some of the areas, or from the only one" {
+  two_areas = matrix([[5, 60], [60, 5], [0, 1]], [100, 100])
+  expect placement(two_areas, Request { van_count: 2, pinned: [] }, [0, 1])
+    == ([2, 1], Outcome { score: 100, swap_count: 1, is_finished: true })
+  expect placement(matrix([[5], [0]], [100]), Request { van_count: 1, pinned: [] }, [0])
+    == ([1], Outcome { score: 0, swap_count: 1, is_finished: true })
+}
