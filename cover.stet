@@ -47,6 +47,13 @@ pub spec fn all_right(covers: [Cover], region: Region, sites: [Int]) -> Bool {
     and every area, cover in covers { cover.is_right(region, sites, area) }
 }
 
+// The covers say that one van is already in every one of several areas.
+pub spec fn one_van_is_everywhere(covers: [Cover]) -> Bool {
+  covers.size >= 2 and every cover in covers {
+    cover.first.time == 0 and cover.first.van == covers[0].first.van
+  }
+}
+
 spec fn are_nearest_two(
   first: Responder,
   backup: Responder?,

@@ -39,6 +39,7 @@ pub spec fn Refusal.is_true_of_region(self, region: Region) -> Bool {
     :score_too_large => region.ceiling(region.callouts.size) > Int.max_value()
       or region.total_callouts(region.callouts.size) > Int.max_value()
     :busy_share_out_of_range => not 0 <= region.busy_share <= 99
+    :site_without_times(site) => region.has_sites([site]) and region.lacks_times(site)
     else => false
   }
 }

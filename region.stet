@@ -109,6 +109,15 @@ pub spec fn Region.has_callouts(self) -> Bool {
   any callouts in @callouts { callouts > 0 }
 }
 
+// A site can be in one area, but it can't be in all of several.
+pub spec fn Region.lacks_times(self, site: Int) -> Bool {
+  @callouts.size >= 2 and every area in 0..@callouts.size { @time(site, area) == 0 }
+}
+
+pub spec fn Region.has_times(self) -> Bool {
+  every site in 0..@site_count { not @lacks_times(site) }
+}
+
 // The matrix is whole, and the score would fit in an Int even if every area had the slowest wait.
 // So would all of the callouts together.
 pub spec fn Region.is_valid(self) -> Bool {

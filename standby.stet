@@ -26,6 +26,7 @@ export fn place_vans(
   claim terminates
   claim succeeds
     == (region.is_valid()
+      and region.has_times()
       and region.has_callouts()
       and request.is_valid(region)
       and region.has_sites(old sites)
@@ -44,6 +45,7 @@ export fn place_vans(
   claim if succeeds { request.is_met_by(region, sites) }
   claim if succeeds { positions.are_kept(old sites, sites) }
   claim if succeeds { cover.all_right(covers, region, sites) }
+  claim if succeeds { not cover.one_van_is_everywhere(covers) }
   claim if succeeds { figures.are_right(region, sites, covers) }
   claim if succeeds { result.score == region.score(sites) }
   claim if succeeds and request.has_room_for(old sites) {
@@ -215,6 +217,7 @@ export fn assess(region: Region, sites: [Int], edit covers: [Cover], edit figure
   claim terminates
   claim succeeds
     == (region.is_valid()
+      and region.has_times()
       and covers.size == region.callouts.size
       and sites.size > 0
       and region.has_sites(sites))
@@ -227,6 +230,7 @@ export fn assess(region: Region, sites: [Int], edit covers: [Cover], edit figure
     result == region.score(sites) and cover.all_right(covers, region, sites)
   }
 
+  claim if succeeds { not cover.one_van_is_everywhere(covers) }
   claim if succeeds { figures.are_right(region, sites, covers) }
 
   scorer = Scorer(region)
