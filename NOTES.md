@@ -15,6 +15,7 @@
 12. If I have current sites, swaps are held back exactly when they gain less than my least gain on the forced plan, however large the scores are. With none, nothing is held back.
 13. An answer that isn't held back is exactly the one that I'd get with no least gain.
 14. No van is placed on a forecast whose callouts are all 0.
+15. A region with two or more areas is never placed or assessed if some site's time to every area is 0.
 
 ## Other rules
 - A busy share that's out of range is refused with a reason of its own. So is a least gain that isn't from 0 to 10,000.

@@ -82,6 +82,8 @@ Times and callouts are whole numbers, in any units. A region is refused if its s
 
 **If every area's callouts are 0,** the forecast most likely didn't load, so `Place` refuses the region with `ErrNoCallouts`. `Assess` still works, since the cover is useful.
 
+**If a site's time to every area is 0,** and there are two or more areas, its row most likely wasn't filled in. `Place` and `Assess` both refuse the region with `ErrNoTimes`, whether or not the site is used, and the message names it. A row that's only partly filled in can't be detected, and nor can a matrix with a row for each area, so your service has to rule those out.
+
 **Where there's no road,** give the longest wait that a member could really have, such as by ferry or from a contractor. That time counts in full like any other, for a backup too. So with a busy share, a huge stand-in value lets one area whose backup has no road outweigh all the others, and a small island with two sites can get two vans. It would swell the score as well, so that real gains look too small for a least gain.
 
 **The busy share** is the whole percentage of callouts that find their first van out, and go to the backup. It's 0 unless you set it, and may be 0 to 99. To choose it, take dispatch records for a period like the one that you're planning. Count the callouts that came in while the van whose standby site was nearest was out on another job, divide by all the callouts, and round to a whole percentage. So 1,040 out of 4,000 is 26. Count those that waited for that van as well as those that were given to another. One share covers the whole region, so if days and nights differ much, plan them separately.
@@ -150,7 +152,7 @@ These hold for every input to the Stet library, at any busy share. The claims ar
 **Every call**
 
 - Every valid call is answered. Any other is refused, for a reason that's true of it, and changes nothing. [hosts/go/standby.go](hosts/go/standby.go) lists the reasons.
-- No van is placed on a forecast whose callouts are all 0.
+- No van is placed on a forecast whose callouts are all 0. With two or more areas, no call is answered if some site's times are all 0.
 - It ends, and nothing overflows or panics. Running out of memory isn't covered.
 
 **Where the proofs stop.** They take the score's formula from region.stet, the workloads' and late callouts' from workloads.stet and figures.stet, the search's steps from [method.stet](method.stet), and what's refused from region.stet and request.stet. That those say what this page does is only tested, by worked examples and a separate plain version. The proofs don't say which reason is given if several are true. They end at the library's C interface.

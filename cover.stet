@@ -141,3 +141,11 @@ pub proof fn gives_both_waits(scorer: Scorer, sites: [Int], area: Int, cover: Co
   claim scorer.region.wait(sites, area) == cover.first.time
   claim scorer.region.backup_wait(sites, area) == cover.backup_time(scorer)
 }
+
+// Only a site with no times could put a van in every area.
+pub proof fn no_van_is_everywhere(region: Region, sites: [Int], covers: [Cover]) {
+  require region.has_times(), region.has_sites(sites), all_right(covers, region, sites)
+  claim not one_van_is_everywhere(covers)
+
+  if one_van_is_everywhere(covers) { prove region.lacks_times(sites[covers[0].first.van]) }
+}

@@ -157,6 +157,7 @@ export fn place_vans(
   check_request(region, request)
   check_sites(region, sites)
   if scorer.total_callouts == 0 { fail :no_callouts }
+  check_times(scorer)
 
   prove if region.busy_share == 0 or sites.all_distinct(site => site) {
     region.score(distinct(sites)) <= region.score(sites)
@@ -206,6 +207,7 @@ export fn place_vans(
 
   sites = chosen
   _ = cover.assign(scorer, sites, edit covers)
+  proof cover.no_van_is_everywhere(region, sites, covers)
   figures = Figures(scorer, sites, covers)
   outcome
 }
@@ -237,7 +239,9 @@ export fn assess(region: Region, sites: [Int], edit covers: [Cover], edit figure
   if covers.size != region.callouts.size { fail :wrong_cover_size }
   if sites.is_empty() { fail :no_vans }
   check_sites(region, sites)
+  check_times(scorer)
   score = cover.assign(scorer, sites, edit covers)
+  proof cover.no_van_is_everywhere(region, sites, covers)
   figures = Figures(scorer, sites, covers)
   score
 }
@@ -262,5 +266,15 @@ fn check_sites(region: Region, sites: [Int]) fails Refusal {
 
   for site in sites {
     if not 0 <= site < region.site_count { fail :unknown_site(site) }
+  }
+}
+
+fn check_times(scorer: Scorer) fails Refusal {
+  claim succeeds == scorer.region.has_times()
+  claim if fails reason { reason.is_true_of_region(scorer.region) }
+
+  if scorer.region.callouts.size < 2 { return }
+  for site in 0..scorer.region.site_count {
+    if scorer.times_from(site).all(time => time == 0) { fail :site_without_times(site) }
   }
 }

@@ -39,20 +39,29 @@ test "an assessment that makes no sense is refused" {
   expect covers == sample.blank_covers() and figures == Figures {}
 }
 
-test "an assessment matches the plain version" (seed: u32) {
-  var rng = random.new(seed)
-  sample = random_sample(edit rng)
-  sites = sample.random_sites(1 + rng.below(5), edit rng)
-  var covers = sample.blank_covers(), figures = Figures {}
-  expect assess(sample.region(), sites, edit covers, edit figures) == sample.score(sites)
-  expect covers == sample.covers(sites)
-  expect figures == sample.figures(sites)
+// For each site that's drawn with no times, this checks that the sample is refused, and then fills
+// in just one of them.
+fn assessable_sample(edit rng: random.Rng) -> Sample {
+  var sample = random_sample(edit rng)
+  area_count = sample.callouts.size
+  request = Request { van_count: 1 + rng.below(sample.site_count), pinned: [] }
+  current = sample.random_sites(1 + rng.below(3), edit rng)
+  for site in 0..sample.site_count {
+    row = site * area_count
+    if area_count > 1 and sample.times[row..row + area_count].max() == 0 {
+      with_callouts = Sample { ..sample, callouts: List.filled(area_count, u32(1)) }
+      expect placed(with_callouts, request, current) fails Refusal.site_without_times(site)
+      expect assessed(sample, current) fails Refusal.site_without_times(site)
+      sample.times[row + rng.below(area_count)] = 1
+    }
+  }
+
+  sample
 }
 
-// If the sample that's drawn has data missing, this checks that it's refused, and then fills in as
-// little as it can.
+// The same, and likewise if it has no callouts.
 fn placeable_sample(edit rng: random.Rng) -> Sample {
-  var sample = random_sample(edit rng)
+  var sample = assessable_sample(edit rng)
   request = Request { van_count: 1 + rng.below(sample.site_count), pinned: [] }
   current = sample.random_sites(rng.below(4), edit rng)
   if sample.callouts.max() == 0 {
@@ -61,6 +70,16 @@ fn placeable_sample(edit rng: random.Rng) -> Sample {
   }
 
   sample
+}
+
+test "an assessment matches the plain version" (seed: u32) {
+  var rng = random.new(seed)
+  sample = assessable_sample(edit rng)
+  sites = sample.random_sites(1 + rng.below(5), edit rng)
+  var covers = sample.blank_covers(), figures = Figures {}
+  expect assess(sample.region(), sites, edit covers, edit figures) == sample.score(sites)
+  expect covers == sample.covers(sites)
+  expect figures == sample.figures(sites)
 }
 
 test "a placement keeps every rule, from any start" (seed: u32) {

@@ -213,10 +213,16 @@ func refusalError(refusal *C.standby_Refusal) error {
 	case C.standby_Refusal_no_callouts:
 		return ErrNoCallouts
 	case C.standby_Refusal_unknown_site:
-		return fmt.Errorf("%w %d", ErrUnknownSite, *(*int64)(unsafe.Pointer(&refusal.anon0)))
+		return fmt.Errorf("%w %d", ErrUnknownSite, refusedSite(refusal))
+	case C.standby_Refusal_site_without_times:
+		return fmt.Errorf("%w (site %d)", ErrNoTimes, refusedSite(refusal))
 	}
 	// Only wrong_cover_size is left, and this file sizes the covers itself.
 	panic(fmt.Sprintf("standby: unexpected refusal %d", refusal.kind))
+}
+
+func refusedSite(refusal *C.standby_Refusal) int64 {
+	return *(*int64)(unsafe.Pointer(&refusal.anon0))
 }
 
 // stopError says why a call didn't return, such as that memory ran out.

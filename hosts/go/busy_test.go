@@ -164,7 +164,8 @@ func TestASearchAmongTheLargestScores(t *testing.T) {
 
 func TestFiguresBeyond32Bits(t *testing.T) {
 	most := uint32(math.MaxUint32)
-	region := Region{SiteCount: 1, Times: []uint32{0, 0, 0}, Callouts: []uint32{most, most, most}, BusyShare: 99}
-	want := summary{[]int{0}, 0, []int64{12_884_901_885}, 12_756_052_866}
+	region := matrix([][]uint32{{1, 1, 1}}, most, most, most)
+	region.BusyShare = 99
+	want := summary{[]int{0}, 12_884_901_885, []int64{12_884_901_885}, 12_756_052_866}
 	expectEqual(t, summaryOf(mustAssess(t, region, 0)), want)
 }

@@ -4,6 +4,7 @@ package standby
 
 import (
 	"errors"
+	"fmt"
 	"slices"
 	"testing"
 )
@@ -40,4 +41,24 @@ func TestAForecastOfAllZerosCanBeAssessedButNotPlaced(t *testing.T) {
 
 	plan = mustPlace(t, matrix(times, 0, 1), pinned, finishedAtOnce, 2, 0)
 	expectEqual(t, summaryOf(plan), summary{[]int{2, 1}, 5, []int64{1, 0}, 0})
+}
+
+func noTimesAt(site int) error { return fmt.Errorf("%w (site %d)", ErrNoTimes, site) }
+
+func TestASiteWithNoTimesIsRefused(t *testing.T) {
+	region := matrix([][]uint32{{5, 60}, {60, 5}, {0, 0}}, 100, 100)
+	expectRefused(t, region, twoVans, ErrNoTimes, 0, 1)
+
+	plan := plainPlan(region, []int{0, 1})
+	expectEqual(t, plan.Assess(region), noTimesAt(2))
+	expectEqual(t, plan, plainPlan(region, []int{0, 1}))
+}
+
+func TestASiteMayBeInOneOfTheAreas(t *testing.T) {
+	region := matrix([][]uint32{{5, 60}, {60, 5}, {0, 1}}, 100, 100)
+	plan := mustPlace(t, region, twoVans, finishedAfterOne, 0, 1)
+	expectEqual(t, summaryOf(plan), summary{[]int{2, 1}, 100, []int64{200, 0}, 0})
+
+	plan = mustPlace(t, matrix([][]uint32{{5}, {0}}, 100), Request{VanCount: 1}, finishedAfterOne, 0)
+	expectEqual(t, summaryOf(plan), summary{[]int{1}, 0, []int64{100}, 0})
 }

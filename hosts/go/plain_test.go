@@ -210,11 +210,26 @@ func randomRegion(random *rand.Rand) Region {
 	return region
 }
 
+// For each site that's drawn with no times, assessableRegion checks that the region is refused, and
+// then fills in just one of them.
+func assessableRegion(t *testing.T, random *rand.Rand) Region {
+	t.Helper()
+	region := randomRegion(random)
+	areaCount := len(region.Callouts)
+	for site := range region.SiteCount {
+		if row := region.Times[site*areaCount:][:areaCount]; areaCount > 1 && slices.Max(row) == 0 {
+			expectEqual(t, (&Plan{Sites: []int{0}}).Assess(region), noTimesAt(site))
+			row[random.Intn(areaCount)] = 1
+		}
+	}
+	return region
+}
+
 // If the region that's drawn has no callouts, placeableRegion checks that it's refused, and then
 // gives it one.
 func placeableRegion(t *testing.T, random *rand.Rand) Region {
 	t.Helper()
-	region := randomRegion(random)
+	region := assessableRegion(t, random)
 	if slices.Max(region.Callouts) == 0 {
 		expectRefused(t, region, Request{VanCount: 1}, ErrNoCallouts, 0)
 		region.Callouts[random.Intn(len(region.Callouts))] = 1
@@ -240,7 +255,7 @@ func sorted(sites []int) []int {
 func TestAssessMatchesThePlainVersion(t *testing.T) {
 	for seed := range int64(2000) {
 		random := rand.New(rand.NewSource(seed))
-		region := randomRegion(random)
+		region := assessableRegion(t, random)
 		sites := randomSites(random, region, 1+random.Intn(14))
 
 		for _, region.BusyShare = range []int{0, 1 + random.Intn(99)} {

@@ -9,7 +9,9 @@ import "errors"
 // The library reads the slices in place, so don't change them during a call.
 type Region struct {
 	SiteCount int
-	// Times[site*len(Callouts)+area] is the travel time from a site to an area.
+	// Times[site*len(Callouts)+area] is the travel time from a site to an area. With two or more
+	// areas, a site whose times are all 0 gets ErrNoTimes, even if it isn't used. A row that's only
+	// partly filled in can't be detected, and nor can a matrix with a row for each area.
 	Times []uint32
 	// Callouts has the callouts that are expected in each area. If they're all 0, Place returns
 	// ErrNoCallouts, but Assess still works.
@@ -105,6 +107,7 @@ var (
 	ErrBusyShare     = errors.New("standby: BusyShare must be from 0 to 99")
 	ErrLeastGain     = errors.New("standby: LeastGain must be from 0 to 10,000")
 	ErrNoCallouts    = errors.New("standby: every area's callouts are 0")
+	ErrNoTimes       = errors.New("standby: a site's time to every area is 0")
 )
 
 // Place replaces Sites, which has where the vans wait now, with where they should, and fills in
