@@ -357,3 +357,27 @@ test "a site may be 0 from some of the areas, or from the only one" {
   expect placement(matrix([[5], [0]], [100]), Request { van_count: 1, pinned: [] }, [0])
     == ([1], Outcome { score: 0, swap_count: 1, is_finished: true })
 }
+
+fn two_vans(sample: Sample, current: [Int]) -> (List<Int>, Outcome) {
+  placement(sample, Request { van_count: 2, pinned: [] }, current)
+}
+
+fn with_no_swaps(score: Int) -> Outcome { Outcome { score, swap_count: 0, is_finished: true } }
+
+test "a spare van goes where it gives backup, but no van is swapped for that" {
+  sample = matrix([[5], [90], [6]], [100])
+  expect two_vans(sample, []) == ([0, 2], with_no_swaps(500))
+  expect two_vans(sample, [0, 2, 1]) == ([0, 2], with_no_swaps(500))
+  expect two_vans(sample, [0, 1]) == ([0, 1], with_no_swaps(500))
+}
+
+test "backup is counted in callouts, and if that ties too, the lower site is added" {
+  rows: List<List<u32>> = [[5, 5], [90, 90], [6, 40], [40, 15]]
+  expect two_vans(matrix(rows, [10, 11]), [0]) == ([0, 3], with_no_swaps(105))
+  expect two_vans(matrix(rows, [10, 10]), [0]) == ([0, 2], with_no_swaps(100))
+}
+
+test "the score comes before backup" {
+  expect two_vans(matrix([[5, 40], [90, 39], [6, 90]], [100, 1]), [0])
+    == ([0, 1], with_no_swaps(539))
+}
