@@ -51,11 +51,16 @@ pub spec fn best_addition(region: Region, sites: [Int]) -> Int? {
   range_list(0, region.site_count).find_where(site => helps_most(region, sites, site))
 }
 
-// No other free site would give a lower score, and none with a lower number would give the same.
+// Orders the choices for one site to add or give up, best first. That's by the score that each
+// leaves, then by the most callouts backed up, and then by the choice's number.
+pub spec fn rank(region: Region, sites_after: [Int], choice: Int) -> (Int, Int, Int) {
+  (region.score(sites_after), -region.backed_up(sites_after), choice)
+}
+
+// No other free site would be a better one to add.
 pub spec fn helps_most(region: Region, sites: [Int], site: Int) -> Bool {
   not sites.has(site) and every other in 0..region.site_count {
-    sites.has(other)
-      or (region.score(sites + [site]), site) <= (region.score(sites + [other]), other)
+    sites.has(other) or rank(region, sites + [site], site) <= rank(region, sites + [other], other)
   }
 }
 
@@ -74,11 +79,11 @@ pub spec fn best_removal(region: Region, pinned: [Int], sites: [Int]) -> Int? {
   range_list(0, sites.size).find_where(van => is_missed_least(region, pinned, sites, van))
 }
 
-// Giving up no other unpinned site would leave a lower score, and no earlier one the same.
+// No other van's unpinned site would be a better one to give up.
 pub spec fn is_missed_least(region: Region, pinned: [Int], sites: [Int], van: Int) -> Bool {
   0 <= van < sites.size and not pinned.has(sites[van]) and every other, site in sites {
     pinned.has(site)
-      or (region.score(sites.without(van)), van) <= (region.score(sites.without(other)), other)
+      or rank(region, sites.without(van), van) <= rank(region, sites.without(other), other)
   }
 }
 

@@ -136,7 +136,7 @@ pub fn Sample.score(self, sites: [Int]) -> Int {
   Int(((100 - @busy_share) * first + @busy_share * backup) / 100)
 }
 
-fn Sample.free_sites(self, sites: [Int]) -> List<Int> {
+pub fn Sample.free_sites(self, sites: [Int]) -> List<Int> {
   List.filled_by(@site_count, site => site).filter(site => not sites.has(site))
 }
 

@@ -101,6 +101,25 @@ pub spec fn Region.total_callouts(self, area_count: Int) -> Int {
   range_list(0, area_count).sum(area => @callouts.get(area) else 0)
 }
 
+// How many of some sites are within the target of an area.
+pub spec fn Region.vans_in_time(self, sites: [Int], area: Int) -> Int {
+  sites.count(site => @time(site, area) <= @target)
+}
+
+// The callouts in areas that have at least two vans within the target.
+pub spec fn Region.backed_up(self, sites: [Int]) -> Int {
+  opaque
+
+  @backed_up_subtotal(sites, @callouts.size)
+}
+
+// The same, for the first few areas.
+pub spec fn Region.backed_up_subtotal(self, sites: [Int], area_count: Int) -> Int {
+  range_list(0, area_count).sum(area => {
+    if @vans_in_time(sites, area) >= 2 { Int(@callouts.get(area) else 0) } else { 0 }
+  })
+}
+
 pub spec fn Region.has_sites(self, sites: [Int]) -> Bool {
   every site in sites { 0 <= site < @site_count }
 }

@@ -381,3 +381,36 @@ test "the score comes before backup" {
   expect two_vans(matrix([[5, 40], [90, 39], [6, 90]], [100, 1]), [0])
     == ([0, 1], with_no_swaps(539))
 }
+
+// The callouts in the areas that an assessment shows as backed up.
+fn shown_backed_up(sample: Sample, sites: [Int]) -> Int {
+  var covers = sample.blank_covers(), figures = Figures {}, total = 0
+  _ = assess(sample.region(), sites, edit covers, edit figures)
+  for area, cover in covers {
+    if cover.strength == :backed_up { total += sample.callouts[area] }
+  }
+
+  total
+}
+
+test "no other site to add or give up scores better, or ties with more backup" (seed: u32) {
+  var rng = random.new(seed)
+  sample = placeable_sample(edit rng)
+  current = Set.of(sample.random_sites(1 + rng.below(6), edit rng)).keys()
+  pinned = current[..rng.below(2)]
+  choices = if each(true, false) {
+    sample.free_sites(current).map(site => current + [site])
+  } else {
+    current[pinned.size..].map(gone => current.filter(site => site != gone))
+  }
+
+  van_count = choices.first()?.size else return
+  if van_count == 0 { return }
+  sites = placed(sample, Request { van_count, pinned, max_swaps: 0 }, current)
+  for other in choices {
+    expect assessed(sample, sites) <= assessed(sample, other)
+    if assessed(sample, sites) == assessed(sample, other) {
+      expect shown_backed_up(sample, sites) >= shown_backed_up(sample, other)
+    }
+  }
+}
