@@ -16,6 +16,7 @@
 13. An answer that isn't held back is exactly the one that I'd get with no least gain.
 14. No van is placed on a forecast whose callouts are all 0.
 15. A region with two or more areas is never placed or assessed if some site's time to every area is 0.
+16. Each site that's added or given up is a best one for the score, and of those, none would leave more callouts backed up.
 
 ## Other rules
 - A busy share that's out of range is refused with a reason of its own. So is a least gain that isn't from 0 to 10,000.
@@ -26,7 +27,7 @@
 - A region whose total callouts don't fit in a signed 64-bit number is refused, for the same reason as one whose score doesn't. The busy share never makes a region too large.
 - The number of vans and the pins outrank "never worse" and the least gain, and the moves that they force don't count toward `MaxSwaps`.
 - Of two vans that are equally near an area, the earlier in the list is first.
-- Of two equally good sites to add or swap to, the lower number wins. Of two that are equally good to give up or swap from, the earlier van's goes.
+- Of two equally good sites to add or swap to, the lower number wins. Of two that are equally good to give up or swap from, the earlier van's goes. To be equally good, two swaps only need the same score, but two sites to add or give up need the same callouts backed up too.
 - Before the swaps, the vans are dealt the current sites that are left, then the new pins, then the sites that were added. Each van in turn then trades for its current site, if that's among them and no earlier van shares it. They trade again after the swaps.
 - If a request is wrong in several ways, the refusal names one of them.
 - A wait of exactly the target is on time.

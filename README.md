@@ -90,7 +90,7 @@ Times and callouts are whole numbers, in any units. A region is refused if its s
 
 **The figures assume that the backup is free.** That goes for the score, the workloads and the late callouts. Where both vans are often out at once, real waits will be longer, and more callouts late.
 
-**The search** starts from the current and pinned sites. While there are too few, it adds the site that helps most, and while there are too many, it gives up the unpinned one that's missed least. Then it makes the best swap of an unpinned site for a free one, until none helps or it has made `MaxSwaps` of them. The result needn't be the best possible plan, since moving two vans at once might still help.
+**The search** starts from the current and pinned sites. While there are too few, it adds the site that helps most, and while there are too many, it gives up the unpinned one that's missed least. If several choices leave the same best score, it takes the one that leaves the most callouts in `BackedUp` areas, just after that one step. Then it makes the best swap of an unpinned site for a free one, until none lowers the score or it has made `MaxSwaps` of them. No van is swapped just to give backup. The result needn't be the best possible plan, since moving two vans at once might still help.
 
 **The least gain** stops vans from moving for next to nothing. `LeastGain` is in hundredths of a percent, so 50 is half a percent. It's 0 unless you set it, and may be 0 to 10,000. Gain is measured from the **forced plan**, which is the one that you'd get with a `MaxSwaps` of 0. If your current sites meet the request, that's just those sites. The search runs as usual, within `MaxSwaps`. If it makes any swaps, they're all held back when, with no rounding,
 
@@ -127,6 +127,7 @@ These hold for every input to the Stet library, at any busy share. The claims ar
 **The search**
 
 - The sites are exactly those of the search described above, after as many swaps as it reports. Ties go as [NOTES.md](NOTES.md) says.
+- Each site that's added or given up is a best one for the score, and of those, none would leave more callouts backed up.
 - Each swap lowers the score, and there are never more than `MaxSwaps`.
 - It says `Finished` exactly when no move of one unpinned van to a free site would improve the score. It only stops short if it has made `MaxSwaps` swaps, or the plan is held back.
 - A van whose site is still chosen stays there, unless it leaves the fleet or an earlier van shared the site. Any other goes where its own swaps take it, unless it trades with a van that can then stay.
@@ -155,7 +156,7 @@ These hold for every input to the Stet library, at any busy share. The claims ar
 - No van is placed on a forecast whose callouts are all 0. With two or more areas, no call is answered if some site's times are all 0.
 - It ends, and nothing overflows or panics. Running out of memory isn't covered.
 
-**Where the proofs stop.** They take the score's formula from region.stet, the workloads' and late callouts' from workloads.stet and figures.stet, the search's steps from [method.stet](method.stet), and what's refused from region.stet and request.stet. That those say what this page does is only tested, by worked examples and a separate plain version. The proofs don't say which reason is given if several are true. They end at the library's C interface.
+**Where the proofs stop.** They take the formulas for the score and the callouts that are backed up from region.stet, the workloads' and late callouts' from workloads.stet and figures.stet, the search's steps from [method.stet](method.stet), and what's refused from region.stet and request.stet. That those say what this page does is only tested, by worked examples and a separate plain version. The proofs don't say which reason is given if several are true. They end at the library's C interface.
 
 **The Go wrapper is only tested.** All that `Place` and `Assess` hand back is compared with a plain version in Go, on thousands of small random regions and at full size, with and without a busy share or a least gain. Other tests try each refusal (but not one for total callouts, which takes over 2 billion areas), numbers too wide for a narrower type, calls from several goroutines, and that the caller's slices are left alone. On Linux, one checks that a call frees its memory, and that if the library runs out, you get an error and your plan is unchanged.
 
@@ -170,6 +171,7 @@ These hold for every input to the Stet library, at any busy share. The claims ar
 | region.stet, request.stet, refusal.stet | The inputs, the definition of the score, and the reasons to refuse |
 | scorer.stet, cover.stet | Costs that can't overflow, and each area's nearest two vans |
 | greedy.stet, swaps.stet, moves.stet | The first plan, the search, and quick scores for their moves |
+| ties.stet | The callouts that are backed up, for sites to add or give up that score the same |
 | backups.stet, proofs/backups.stet | The quick scores when there's a busy share, and their lemmas |
 | figures.stet, workloads.stet | The late callouts, and each van's workload |
 | method.stet | The same search, said plainly for the claims |

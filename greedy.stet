@@ -7,6 +7,7 @@ import ./positions { new_count }
 import ./region { Region, Time, more_sites_never_hurt }
 import ./request { Request, distinct, repeats_add_nothing, without_repeats }
 import ./scorer { Scorer }
+import ./ties
 
 // Returns the current and pinned sites, cut down or topped up to the number of vans.
 pub fn starting_sites(scorer: Scorer, request: Request, current: [Int]) -> List<Int> {
@@ -61,20 +62,31 @@ fn cut_down(scorer: Scorer, request: Request, edit sites: List<Int>) {
 
     _ = cover.assign(scorer, sites, edit covers)
     scores = moves.scores_without(scorer, sites, covers)
-    var least_missed: Int? = none
+    counts = ties.vans_in_time(scorer, sites)
+    var least_missed: Int? = none, best_backed_up = 0
     for van, site in sites {
       invariant match least_missed {
         some(best) => 0 <= best < van
           and not request.pinned.has(sites[best])
+          and best_backed_up == region.backed_up(sites.without(best))
           and every other in 0..van {
-            request.pinned.has(sites[other]) or (scores[best], best) <= (scores[other], other)
+            request.pinned.has(sites[other])
+              or method.rank(region, sites.without(best), best)
+                <= method.rank(region, sites.without(other), other)
           }
         none => every earlier in sites[..van] { request.pinned.has(earlier) }
       }
 
       if request.pinned.has(site) { continue }
-      if least_missed is some(best) and scores[best] <= scores[van] { continue }
-      least_missed = van
+      if least_missed is some(best) and scores[best] < scores[van] { continue }
+      backed_up = ties.backed_up_without(scorer, sites, counts, van)
+      if least_missed is some(best)
+          and scores[best] == scores[van]
+          and best_backed_up >= backed_up {
+        continue
+      }
+
+      (least_missed, best_backed_up) = (van, backed_up)
     }
 
     // There are more sites than pins, so they can't all be pinned.
@@ -139,23 +151,32 @@ fn most_helpful_site(scorer: Scorer, sites: [Int], waits: [Time], backup_waits: 
   spec region = scorer.region
 
   proved require sites.size < region.site_count and are_waits(waits, backup_waits, region, sites)
+  proved require region.has_sites(sites)
   claim 0 <= result < region.site_count and method.helps_most(region, sites, result)
 
-  var best_site: Int? = none, best_score = 0
+  counts = ties.vans_in_time(scorer, sites)
+  var best_site: Int? = none, best_score = 0, best_backed_up = 0
   for site in 0..scorer.region.site_count {
     invariant match best_site {
       some(best) => 0 <= best < site
         and not sites.has(best)
         and best_score == region.score(sites + [best])
+        and best_backed_up == region.backed_up(sites + [best])
         and every other in 0..site {
-          sites.has(other) or (best_score, best) <= (region.score(sites + [other]), other)
+          sites.has(other)
+            or method.rank(region, sites + [best], best)
+              <= method.rank(region, sites + [other], other)
         }
       none => every earlier in 0..site { sites.has(earlier) }
     }
 
     if sites.has(site) { continue }
     score = score_with(scorer, sites, waits, backup_waits, site)
-    if best_site is none or score < best_score { (best_site, best_score) = (site, score) }
+    if best_site is not none and score > best_score { continue }
+    backed_up = ties.backed_up_with(scorer, sites, counts, site)
+    if best_site is none or score < best_score or backed_up > best_backed_up {
+      (best_site, best_score, best_backed_up) = (site, score, backed_up)
+    }
   }
 
   // The region has more sites than are taken, so one is free.

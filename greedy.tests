@@ -37,3 +37,9 @@ test "sites whose scores round to the same number tie" {
   expect start(sample, 2, pinned: [0], current: []) == [0, 1]
   expect start(sample, 2, pinned: [0], current: [0, 2, 1]) == [0, 1]
 }
+
+test "backup settles a tie that comes from rounding" {
+  sample = Sample { ..road([2, 9, 8], areas: [0], callouts: [1], target: 8), busy_share: 10 }
+  expect start(sample, 2, pinned: [0], current: []) == [0, 2]
+  expect start(sample, 2, pinned: [0], current: [0, 2, 1]) == [0, 2]
+}

@@ -136,6 +136,16 @@ pub fn Sample.score(self, sites: [Int]) -> Int {
   Int(((100 - @busy_share) * first + @busy_share * backup) / 100)
 }
 
+// The callouts in areas with at least two vans within the target.
+fn Sample.backed_up(self, sites: [Int]) -> Int {
+  var total = 0
+  for area, callouts in @callouts {
+    if @nearest_first(sites, area).count(van => van.time <= @target) >= 2 { total += callouts }
+  }
+
+  total
+}
+
 pub fn Sample.free_sites(self, sites: [Int]) -> List<Int> {
   List.filled_by(@site_count, site => site).filter(site => not sites.has(site))
 }
@@ -150,7 +160,8 @@ pub fn Sample.greedy(self, van_count: Int, pinned: [Int], current: [Int]) -> Lis
       sites.filter(site => not pinned.has(site)).map(gone => sites.filter(site => site != gone))
     }
 
-    sites = plans.min_by(plan => @score(plan)) else panic("the request can't be met")
+    sites =
+      plans.min_by(plan => (@score(plan), -@backed_up(plan))) else panic("the request can't be met")
   }
 
   sites

@@ -113,6 +113,25 @@ func bestOf(region Region, choices [][]int) []int {
 	})
 }
 
+func plainBackedUp(region Region, sites []int) (total int64) {
+	for area, callouts := range region.Callouts {
+		if plainCover(region, sites, area).Strength == BackedUp {
+			total += int64(callouts)
+		}
+	}
+	return total
+}
+
+// bestStep is bestOf for adding or giving up a site, where the most backup wins a tie.
+func bestStep(region Region, choices [][]int) []int {
+	return slices.MinFunc(choices, func(a, b []int) int {
+		if order := cmp.Compare(plainScore(region, a), plainScore(region, b)); order != 0 {
+			return order
+		}
+		return cmp.Compare(plainBackedUp(region, b), plainBackedUp(region, a))
+	})
+}
+
 func plainStart(region Region, request Request, current []int) (sites []int) {
 	for _, site := range slices.Concat(current, request.Pinned) {
 		if !slices.Contains(sites, site) {
@@ -126,7 +145,7 @@ func plainStart(region Region, request Request, current []int) (sites []int) {
 				choices = append(choices, append(slices.Clone(sites), site))
 			}
 		}
-		sites = bestOf(region, choices)
+		sites = bestStep(region, choices)
 	}
 	for len(sites) > request.VanCount {
 		var choices [][]int
@@ -135,7 +154,7 @@ func plainStart(region Region, request Request, current []int) (sites []int) {
 				choices = append(choices, slices.Concat(sites[:van], sites[van+1:]))
 			}
 		}
-		sites = bestOf(region, choices)
+		sites = bestStep(region, choices)
 	}
 	return sites
 }
