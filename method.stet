@@ -8,7 +8,7 @@ pub spec fn plan(region: Region, request: Request, current: [Int], swap_count: I
   after_swaps(region, request.pinned, first_plan(region, request, current), swap_count)
 }
 
-// The first sites, with each van at its own if that's among them.
+// The forced plan: the first sites, with each van at its own if that's among them.
 pub spec fn first_plan(region: Region, request: Request, current: [Int]) -> [Int] {
   sites = first_sites(region, request, current)
   after_trades(current, sites, min(current.size, sites.size))

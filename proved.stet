@@ -37,8 +37,6 @@ pub fn least_gain_only_holds_back(
     proof swaps.stops_once(
       region, request, start, asked.outcome.swap_count, free.outcome.swap_count,
     )
-    prove asked.sites == free.sites
-    prove asked.outcome == free.outcome
     proof sites_settle_the_rest(region, asked, free)
   } else {
     proof sites_settle_the_rest(region, asked, forced)

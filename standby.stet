@@ -111,7 +111,7 @@ export fn place_vans(
   // The search starts from the forced plan, which has only the moves that the request forces.
   spec start = method.first_plan(region, request, old sites)
 
-  // Whatever else has changed, vans that are out there only go beyond that if it's worth it.
+  // With any current sites at all, an answer that differs from it gains at least the least gain.
   claim if succeeds and (old sites).size > 0 and sites != start {
     10_000 * (region.score(start) - result.score) >= request.least_gain * region.score(start)
   }

@@ -59,7 +59,7 @@ fn assessable_sample(edit rng: random.Rng) -> Sample {
   sample
 }
 
-// The same, and likewise if it has no callouts.
+// This also checks that a sample with no callouts is refused, and then gives it one.
 fn placeable_sample(edit rng: random.Rng) -> Sample {
   var sample = assessable_sample(edit rng)
   request = Request { van_count: 1 + rng.below(sample.site_count), pinned: [] }

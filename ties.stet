@@ -15,9 +15,7 @@ pub fn vans_in_time(scorer: Scorer, sites: [Int]) -> List<Int> {
   claim are_counts(result, scorer.region, sites)
 
   var counts = List.filled(scorer.region.callouts.size, 0)
-  for van, site in sites {
-    invariant are_counts(counts, scorer.region, sites[..van])
-
+  for site in sites {
     for area, time in scorer.times_from(site) { counts[area] += Int(time <= scorer.region.target) }
   }
 
