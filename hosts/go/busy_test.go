@@ -7,59 +7,6 @@ import (
 	"testing"
 )
 
-// busyRegion has two towns that are near each other, and a small one that's far from both.
-func busyRegion(busyShare int) Region {
-	return Region{
-		SiteCount: 4,
-		Times: []uint32{
-			2, 8, 30,
-			7, 3, 26,
-			31, 25, 4,
-			16, 12, 14,
-		},
-		Callouts:  []uint32{50, 31, 12},
-		Target:    15,
-		Penalty:   2,
-		BusyShare: busyShare,
-	}
-}
-
-// A summary is a plan without its cover.
-type summary struct {
-	sites     []int
-	score     int64
-	workloads []int64
-	late      int64
-}
-
-func summaryOf(plan Plan) summary {
-	return summary{plan.Sites, plan.Score, plan.Workloads, plan.LateCallouts}
-}
-
-func mustAssess(t *testing.T, region Region, sites ...int) Plan {
-	t.Helper()
-	plan := Plan{Sites: sites}
-	expectEqual(t, plan.Assess(region), nil)
-	return plan
-}
-
-func mustPlace(t *testing.T, region Region, request Request, want Outcome, current ...int) Plan {
-	t.Helper()
-	plan := Plan{Sites: current}
-	outcome, err := plan.Place(region, request)
-	expectEqual(t, err, nil)
-	expectEqual(t, outcome, want)
-	return plan
-}
-
-var (
-	twoVans    = Request{VanCount: 2}
-	twoNoSwaps = Request{VanCount: 2, MaxSwaps: new(int)}
-
-	finishedAtOnce = Outcome{Finished: true}
-	stoppedAtOnce  = Outcome{Finished: false}
-)
-
 func TestWithNoBusyShareOneVanServesBothBusyTowns(t *testing.T) {
 	plan := mustPlace(t, busyRegion(0), twoVans, finishedAtOnce, 0, 2)
 	expectEqual(t, summaryOf(plan), summary{[]int{0, 2}, 396, []int64{81, 12}, 0})

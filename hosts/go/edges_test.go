@@ -11,9 +11,6 @@ import (
 	"testing"
 )
 
-// beyond32Bits is 0 in any type that's too narrow for it.
-const beyond32Bits = 1 << 32
-
 func TestTheLargestScore(t *testing.T) {
 	// The largest int64 is 2^31 times the largest time, and then 2^31 - 1 more.
 	region := Region{SiteCount: 1, Times: []uint32{math.MaxUint32}, Callouts: []uint32{1 << 31}}
@@ -149,4 +146,10 @@ func TestNothingOfTheCallersIsOverwritten(t *testing.T) {
 	expectEqual(t, shared, []int{0, 1, 2})
 	expectEqual(t, limit, 5)
 	expectEqual(t, region, road())
+}
+
+func sorted(sites []int) []int {
+	sites = slices.Clone(sites)
+	slices.Sort(sites)
+	return sites
 }

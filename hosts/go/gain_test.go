@@ -7,11 +7,6 @@ import (
 	"testing"
 )
 
-var (
-	heldBack         = Outcome{SwapCount: 0, Finished: false, HeldBack: true}
-	finishedAfterOne = Outcome{SwapCount: 1, Finished: true}
-)
-
 func TestAPlanIsHeldBackOnlyIfItGainsTooLittle(t *testing.T) {
 	region := busyRegion(30)
 	plan := mustPlace(t, region, Request{VanCount: 2, LeastGain: 4973}, finishedAfterOne, 0, 2)

@@ -2,32 +2,10 @@ package standby
 
 import (
 	"fmt"
-	"math"
-	"math/rand"
 	"slices"
 	"sync"
 	"testing"
 )
-
-// county scatters sites and areas over a square that takes two hours to cross. Times are seconds.
-func county(siteCount, areaCount int) Region {
-	random := rand.New(rand.NewSource(1))
-	point := func() [2]float64 { return [2]float64{7200 * random.Float64(), 7200 * random.Float64()} }
-
-	region := Region{SiteCount: siteCount, Target: 1200, Penalty: 3}
-	areas := make([][2]float64, areaCount)
-	for area := range areas {
-		areas[area] = point()
-		region.Callouts = append(region.Callouts, uint32(random.Intn(500)))
-	}
-	for range siteCount {
-		site := point()
-		for _, area := range areas {
-			region.Times = append(region.Times, uint32(math.Hypot(site[0]-area[0], site[1]-area[1])))
-		}
-	}
-	return region
-}
 
 func TestNoSwapImprovesAFullSizePlan(t *testing.T) {
 	region, pinned := county(300, 1000), []int{7, 250}

@@ -3,28 +3,8 @@ package standby
 // These are worked examples of regions whose data didn't all load.
 
 import (
-	"errors"
-	"fmt"
-	"slices"
 	"testing"
 )
-
-// matrix takes a row of times for each site, and has a target of 15.
-func matrix(rows [][]uint32, callouts ...uint32) Region {
-	return Region{SiteCount: len(rows), Times: slices.Concat(rows...), Callouts: callouts, Target: 15}
-}
-
-// expectRefused checks that Place gives this reason, and leaves the whole plan as it was.
-func expectRefused(t *testing.T, region Region, request Request, want error, current ...int) {
-	t.Helper()
-	plan := plainPlan(region, current)
-	outcome, err := plan.Place(region, request)
-	if !errors.Is(err, want) {
-		t.Errorf("got %v, want %v", err, want)
-	}
-	expectEqual(t, outcome, Outcome{})
-	expectEqual(t, plan, plainPlan(region, current))
-}
 
 func TestAForecastOfAllZerosCanBeAssessedButNotPlaced(t *testing.T) {
 	times := [][]uint32{{5, 60}, {6, 60}, {60, 5}}
@@ -42,8 +22,6 @@ func TestAForecastOfAllZerosCanBeAssessedButNotPlaced(t *testing.T) {
 	plan = mustPlace(t, matrix(times, 0, 1), pinned, finishedAtOnce, 2, 0)
 	expectEqual(t, summaryOf(plan), summary{[]int{2, 1}, 5, []int64{1, 0}, 0})
 }
-
-func noTimesAt(site int) error { return fmt.Errorf("%w (site %d)", ErrNoTimes, site) }
 
 func TestASiteWithNoTimesIsRefused(t *testing.T) {
 	region := matrix([][]uint32{{5, 60}, {60, 5}, {0, 0}}, 100, 100)

@@ -1,16 +1,13 @@
 package standby
 
-// This file has a slow, obvious reading of the README, and compares what Go callers get with it.
-// The proofs stop at the library's edge, so only tests can catch a slip in bridge.go.
+// This is the plain version: a slow, obvious reading of the README. It calls none of the library.
 
 import (
 	"cmp"
 	"math"
 	"math/big"
 	"math/bits"
-	"math/rand"
 	"slices"
-	"testing"
 )
 
 func plainScore(region Region, sites []int) int64 {
@@ -204,152 +201,4 @@ func plainPlace(region Region, request Request, current []int) ([]int, Outcome) 
 		return forced, Outcome{HeldBack: true}
 	}
 	return sites, outcome
-}
-
-// Narrow times make ties, and each kind of number is sometimes as wide as its type.
-func randomRegion(random *rand.Rand) Region {
-	// A score has a bit for each bit of a time, a callout and the penalty, and 4 for the areas.
-	widths := []struct{ time, callout, penalty int }{
-		{1, 1, 1}, {2, 2, 0}, {7, 9, 3}, {32, 11, 16}, {11, 32, 16}, {32, 27, 0},
-	}
-	width := widths[random.Intn(len(widths))]
-	number := func(bits int) uint32 { return uint32(random.Int63n(1 << bits)) }
-
-	region := Region{
-		SiteCount: 1 + random.Intn(16),
-		Target:    number(width.time),
-		Penalty:   uint16(number(width.penalty)),
-	}
-	for range 1 + random.Intn(16) {
-		region.Callouts = append(region.Callouts, number(width.callout))
-	}
-	for range region.SiteCount * len(region.Callouts) {
-		region.Times = append(region.Times, number(width.time))
-	}
-	return region
-}
-
-// For each site that's drawn with no times, assessableRegion checks that the region is refused, and
-// then fills in just one of them.
-func assessableRegion(t *testing.T, random *rand.Rand) Region {
-	t.Helper()
-	region := randomRegion(random)
-	areaCount := len(region.Callouts)
-	for site := range region.SiteCount {
-		if row := region.Times[site*areaCount:][:areaCount]; areaCount > 1 && slices.Max(row) == 0 {
-			expectEqual(t, (&Plan{Sites: []int{0}}).Assess(region), noTimesAt(site))
-			row[random.Intn(areaCount)] = 1
-		}
-	}
-	return region
-}
-
-// If the region that's drawn has no callouts, placeableRegion checks that it's refused, and then
-// gives it one.
-func placeableRegion(t *testing.T, random *rand.Rand) Region {
-	t.Helper()
-	region := assessableRegion(t, random)
-	if slices.Max(region.Callouts) == 0 {
-		expectRefused(t, region, Request{VanCount: 1}, ErrNoCallouts, 0)
-		region.Callouts[random.Intn(len(region.Callouts))] = 1
-	}
-	return region
-}
-
-// The same site may come up more than once.
-func randomSites(random *rand.Rand, region Region, count int) []int {
-	sites := make([]int, count)
-	for van := range sites {
-		sites[van] = random.Intn(region.SiteCount)
-	}
-	return sites
-}
-
-func sorted(sites []int) []int {
-	sites = slices.Clone(sites)
-	slices.Sort(sites)
-	return sites
-}
-
-func TestAssessMatchesThePlainVersion(t *testing.T) {
-	for seed := range int64(2000) {
-		random := rand.New(rand.NewSource(seed))
-		region := assessableRegion(t, random)
-		sites := randomSites(random, region, 1+random.Intn(14))
-
-		for _, region.BusyShare = range []int{0, 1 + random.Intn(99)} {
-			plan := Plan{Sites: slices.Clone(sites)}
-			expectEqual(t, plan.Assess(region), nil)
-			expectEqual(t, plan, plainPlan(region, sites))
-			if t.Failed() {
-				t.Fatalf("seed %d: %+v, sites %v", seed, region, sites)
-			}
-		}
-	}
-}
-
-// expectPlainPlacement compares all that Place hands back with the plain version.
-func expectPlainPlacement(t *testing.T, region Region, request Request, current []int) {
-	t.Helper()
-	wantSites, wantOutcome := plainPlace(region, request, current)
-
-	plan := Plan{Sites: slices.Clone(current)}
-	outcome, err := plan.Place(region, request)
-	if err != nil {
-		t.Error(err)
-		return
-	}
-	expectEqual(t, outcome, wantOutcome)
-	expectEqual(t, plan, plainPlan(region, wantSites))
-
-	// A van whose site is still chosen stays there.
-	for van, site := range plan.Sites {
-		if first := slices.Index(current, site); 0 <= first && first < request.VanCount {
-			expectEqual(t, van, first)
-		}
-	}
-}
-
-func TestPlaceMatchesThePlainVersion(t *testing.T) {
-	zero, one, two := 0, 1, 2
-	for seed := range int64(2000) {
-		random := rand.New(rand.NewSource(seed))
-		region := placeableRegion(t, random)
-		vanCount := 1 + random.Intn(region.SiteCount)
-		pinned := randomSites(random, region, random.Intn(1+random.Intn(vanCount+1)))
-		current := randomSites(random, region, random.Intn(2*vanCount+2))
-
-		for _, region.BusyShare = range []int{0, 1 + random.Intn(99)} {
-			for _, limit := range []*int{nil, &zero, &one, &two} {
-				request := Request{VanCount: vanCount, Pinned: pinned, MaxSwaps: limit}
-				for _, request.LeastGain = range []int{0, 1 + random.Intn(10_000)} {
-					expectPlainPlacement(t, region, request, current)
-				}
-			}
-			if t.Failed() {
-				t.Fatalf("seed %d: %+v, %d vans, pinned %v, current %v", seed, region, vanCount, pinned, current)
-			}
-		}
-	}
-}
-
-// Few random starts meet their request, as most real ones do.
-func TestAReplanWithALeastGainMatchesThePlainVersion(t *testing.T) {
-	one := 1
-	for seed := range int64(2000) {
-		random := rand.New(rand.NewSource(seed))
-		region := placeableRegion(t, random)
-		region.BusyShare = random.Intn(2) * random.Intn(100)
-		current := random.Perm(region.SiteCount)[:1+random.Intn(1+region.SiteCount/2)]
-		request := Request{VanCount: len(current), Pinned: current[:random.Intn(2)]}
-
-		for _, request.MaxSwaps = range []*int{nil, &one} {
-			for _, request.LeastGain = range []int{1, random.Intn(10_001), 10_000} {
-				expectPlainPlacement(t, region, request, current)
-			}
-		}
-		if t.Failed() {
-			t.Fatalf("seed %d: %+v, pinned %v, current %v", seed, region, request.Pinned, current)
-		}
-	}
 }

@@ -3,31 +3,8 @@ package standby
 import (
 	"errors"
 	"math"
-	"reflect"
 	"testing"
 )
-
-// road has sites at 0, 10 and 32 along one road, and areas at 4, 15 and 30.
-func road() Region {
-	return Region{
-		SiteCount: 3,
-		Times: []uint32{
-			4, 15, 30,
-			6, 5, 20,
-			28, 17, 2,
-		},
-		Callouts: []uint32{1, 2, 3},
-		Target:   10,
-		Penalty:  2,
-	}
-}
-
-func expectEqual[T any](t *testing.T, got, want T) {
-	t.Helper()
-	if !reflect.DeepEqual(got, want) {
-		t.Errorf("got %+v, want %+v", got, want)
-	}
-}
 
 func TestAssess(t *testing.T) {
 	plan := Plan{Sites: []int{1, 0}}
