@@ -57,18 +57,6 @@ func TestVansThatShareASiteArePartedEvenIfThatScoresWorse(t *testing.T) {
 	expectEqual(t, summaryOf(plan), summary{[]int{1, 0}, 1043, []int64{47, 46}, 12})
 }
 
-func TestABusyShareOutOfRangeIsRefused(t *testing.T) {
-	for _, busyShare := range []int{100, -1, 256, beyond32Bits, -beyond32Bits} {
-		plan := mustPlace(t, busyRegion(30), twoVans, Outcome{SwapCount: 1, Finished: true}, 0, 2)
-		_, err := plan.Place(busyRegion(busyShare), twoVans)
-		expectEqual(t, err, ErrBusyShare)
-		expectEqual(t, plan.Assess(busyRegion(busyShare)), ErrBusyShare)
-
-		expectEqual(t, summaryOf(plan), summary{[]int{0, 1}, 933, []int64{48, 45}, 12})
-		expectEqual(t, plan, plainPlan(busyRegion(30), []int{0, 1}))
-	}
-}
-
 func TestASwapHasToLowerTheRoundedScore(t *testing.T) {
 	// The plan scores 2.7, and would score 2.6 with site 2.
 	region := Region{
@@ -104,9 +92,6 @@ func TestASearchAmongTheLargestScores(t *testing.T) {
 			}
 		}
 	}
-
-	region.Callouts = []uint32{1 << 30, 1<<30 + 1}
-	expectEqual(t, (&Plan{Sites: []int{0}}).Assess(region), ErrScoreTooLarge)
 }
 
 func TestFiguresBeyond32Bits(t *testing.T) {

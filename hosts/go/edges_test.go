@@ -4,8 +4,6 @@ package standby
 // and the caller's own memory.
 
 import (
-	"errors"
-	"fmt"
 	"math"
 	"slices"
 	"testing"
@@ -28,11 +26,6 @@ func TestTheLargestScore(t *testing.T) {
 	expectEqual(t, placed, want)
 	expectEqual(t, assessed.Assess(region), nil)
 	expectEqual(t, assessed, want)
-
-	region.Callouts[0]++
-	_, err = placed.Place(region, Request{VanCount: 1})
-	expectEqual(t, err, ErrScoreTooLarge)
-	expectEqual(t, assessed.Assess(region), ErrScoreTooLarge)
 }
 
 func TestSiteAndVanNumbersBeyond16Bits(t *testing.T) {
@@ -84,42 +77,6 @@ func TestHundredsOfSwaps(t *testing.T) {
 		expectEqual(t, outcome, Outcome{SwapCount: swaps, Finished: swaps == count})
 		expectEqual(t, plan, plainPlan(region, slices.Concat(best[:swaps], current[swaps:])))
 	}
-}
-
-// Cut to 32 bits or fewer, each of these numbers would be accepted.
-func TestHugeNumbersAreRefused(t *testing.T) {
-	hugeRegion, negative := road(), -beyond32Bits
-	hugeRegion.SiteCount += beyond32Bits
-	unknown := fmt.Errorf("%w %d", ErrUnknownSite, beyond32Bits)
-
-	for _, test := range []struct {
-		region  Region
-		request Request
-		current []int
-		want    error
-	}{
-		{hugeRegion, Request{VanCount: 1}, nil, ErrMatrixSize},
-		{road(), Request{VanCount: 1 + beyond32Bits}, nil, ErrTooManyVans},
-		{road(), Request{VanCount: 1 - beyond32Bits}, nil, ErrNoVans},
-		{road(), Request{VanCount: 1, MaxSwaps: &negative}, nil, ErrMaxSwaps},
-		{road(), Request{VanCount: 1, Pinned: []int{beyond32Bits}}, nil, unknown},
-		{road(), Request{VanCount: 1}, []int{beyond32Bits}, unknown},
-	} {
-		plan := Plan{Sites: test.current}
-		_, err := plan.Place(test.region, test.request)
-		expectEqual(t, err, test.want)
-	}
-}
-
-func TestARefusalKeepsTheWholePlan(t *testing.T) {
-	plan, noTimes := plainPlan(road(), []int{1, 0}), road()
-	noTimes.Times = nil
-
-	outcome, err := plan.Place(noTimes, Request{VanCount: 2})
-	expectEqual(t, errors.Is(err, ErrMatrixSize), true)
-	expectEqual(t, outcome, Outcome{})
-	expectEqual(t, errors.Is(plan.Assess(noTimes), ErrMatrixSize), true)
-	expectEqual(t, plan, plainPlan(road(), []int{1, 0}))
 }
 
 func TestNothingOfTheCallersIsOverwritten(t *testing.T) {

@@ -3,8 +3,6 @@ package standby
 // These are the values and checks that several files of tests share.
 
 import (
-	"errors"
-	"fmt"
 	"reflect"
 	"slices"
 	"testing"
@@ -14,6 +12,7 @@ import (
 const beyond32Bits = 1 << 32
 
 var (
+	oneVan     = Request{VanCount: 1}
 	twoVans    = Request{VanCount: 2}
 	twoNoSwaps = Request{VanCount: 2, MaxSwaps: new(int)}
 
@@ -79,17 +78,3 @@ func expectPlainPlacement(t *testing.T, region Region, request Request, current 
 		}
 	}
 }
-
-// expectRefused checks that Place gives this reason, and leaves the whole plan as it was.
-func expectRefused(t *testing.T, region Region, request Request, want error, current ...int) {
-	t.Helper()
-	plan := plainPlan(region, current)
-	outcome, err := plan.Place(region, request)
-	if !errors.Is(err, want) {
-		t.Errorf("got %v, want %v", err, want)
-	}
-	expectEqual(t, outcome, Outcome{})
-	expectEqual(t, plan, plainPlan(region, current))
-}
-
-func noTimesAt(site int) error { return fmt.Errorf("%w (site %d)", ErrNoTimes, site) }

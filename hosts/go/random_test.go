@@ -12,7 +12,7 @@ import (
 func TestAssessMatchesThePlainVersion(t *testing.T) {
 	for seed := range int64(2000) {
 		random := rand.New(rand.NewSource(seed))
-		region := assessableRegion(t, random)
+		region := assessableRegion(random)
 		sites := randomSites(random, region, 1+random.Intn(14))
 
 		for _, region.BusyShare = range []int{0, 1 + random.Intn(99)} {
@@ -30,7 +30,7 @@ func TestPlaceMatchesThePlainVersion(t *testing.T) {
 	zero, one, two := 0, 1, 2
 	for seed := range int64(2000) {
 		random := rand.New(rand.NewSource(seed))
-		region := placeableRegion(t, random)
+		region := placeableRegion(random)
 		vanCount := 1 + random.Intn(region.SiteCount)
 		pinned := randomSites(random, region, random.Intn(1+random.Intn(vanCount+1)))
 		current := randomSites(random, region, random.Intn(2*vanCount+2))
@@ -54,7 +54,7 @@ func TestAReplanWithALeastGainMatchesThePlainVersion(t *testing.T) {
 	one := 1
 	for seed := range int64(2000) {
 		random := rand.New(rand.NewSource(seed))
-		region := placeableRegion(t, random)
+		region := placeableRegion(random)
 		region.BusyShare = random.Intn(2) * random.Intn(100)
 		current := random.Perm(region.SiteCount)[:1+random.Intn(1+region.SiteCount/2)]
 		request := Request{VanCount: len(current), Pinned: current[:random.Intn(2)]}

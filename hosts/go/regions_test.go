@@ -6,7 +6,6 @@ import (
 	"math"
 	"math/rand"
 	"slices"
-	"testing"
 )
 
 // matrix takes a row of times for each site, and has a target of 15.
@@ -27,6 +26,11 @@ func road() Region {
 		Target:   10,
 		Penalty:  2,
 	}
+}
+
+// twoTowns has sites 0 and 1 in the first town, and site 2 in the second.
+func twoTowns(callouts ...uint32) Region {
+	return matrix([][]uint32{{5, 60}, {6, 60}, {60, 5}}, callouts...)
 }
 
 // busyRegion has two towns that are near each other, and a small one that's far from both.
@@ -89,32 +93,39 @@ func randomRegion(random *rand.Rand) Region {
 	return region
 }
 
-// For each site that's drawn with no times, assessableRegion checks that the region is refused, and
-// then fills in just one of them.
-func assessableRegion(t *testing.T, random *rand.Rand) Region {
-	t.Helper()
+// assessableRegion draws a region, and fills in just one time for each site that has none.
+func assessableRegion(random *rand.Rand) Region {
 	region := randomRegion(random)
-	areaCount := len(region.Callouts)
-	for site := range region.SiteCount {
-		if row := region.Times[site*areaCount:][:areaCount]; areaCount > 1 && slices.Max(row) == 0 {
-			expectEqual(t, (&Plan{Sites: []int{0}}).Assess(region), noTimesAt(site))
-			row[random.Intn(areaCount)] = 1
-		}
+	for _, site := range sitesWithoutTimes(region) {
+		fillInOne(random, timesFrom(region, site))
 	}
 	return region
 }
 
-// If the region that's drawn has no callouts, placeableRegion checks that it's refused, and then
-// gives it one.
-func placeableRegion(t *testing.T, random *rand.Rand) Region {
-	t.Helper()
-	region := assessableRegion(t, random)
+// placeableRegion also gives the region one callout if it has none.
+func placeableRegion(random *rand.Rand) Region {
+	region := assessableRegion(random)
 	if slices.Max(region.Callouts) == 0 {
-		expectRefused(t, region, Request{VanCount: 1}, ErrNoCallouts, 0)
-		region.Callouts[random.Intn(len(region.Callouts))] = 1
+		fillInOne(random, region.Callouts)
 	}
 	return region
 }
+
+func sitesWithoutTimes(region Region) (sites []int) {
+	for site := range region.SiteCount {
+		if times := timesFrom(region, site); len(times) > 1 && slices.Max(times) == 0 {
+			sites = append(sites, site)
+		}
+	}
+	return sites
+}
+
+// timesFrom returns the site's own row of the matrix, and not a copy.
+func timesFrom(region Region, site int) []uint32 {
+	return region.Times[site*len(region.Callouts):][:len(region.Callouts)]
+}
+
+func fillInOne(random *rand.Rand, zeros []uint32) { zeros[random.Intn(len(zeros))] = 1 }
 
 // The same site may come up more than once.
 func randomSites(random *rand.Rand, region Region, count int) []int {

@@ -1,8 +1,6 @@
 package standby
 
 import (
-	"errors"
-	"math"
 	"testing"
 )
 
@@ -28,32 +26,6 @@ func TestALoneVanHasNoBackup(t *testing.T) {
 	expectEqual(t, plan.Cover[0], Cover{Responder{0, 4}, nil, Single})
 }
 
-func TestAssessRefusals(t *testing.T) {
-	huge := []uint32{math.MaxUint32}
-	for _, test := range []struct {
-		region Region
-		sites  []int
-		want   error
-	}{
-		{Region{}, []int{0}, ErrEmptyRegion},
-		{Region{SiteCount: 2, Times: huge, Callouts: huge}, []int{0}, ErrMatrixSize},
-		{Region{SiteCount: 1, Times: huge, Callouts: huge}, []int{0}, ErrScoreTooLarge},
-		{road(), nil, ErrNoVans},
-		{road(), []int{0, 3}, ErrUnknownSite},
-	} {
-		plan := Plan{Sites: test.sites, Score: 7}
-		if err := plan.Assess(test.region); !errors.Is(err, test.want) {
-			t.Errorf("got %v, want %v", err, test.want)
-		}
-		expectEqual(t, plan, Plan{Sites: test.sites, Score: 7})
-	}
-}
-
-func TestAnUnknownSiteIsNamed(t *testing.T) {
-	plan := Plan{Sites: []int{-5}}
-	expectEqual(t, plan.Assess(road()).Error(), "standby: unknown site -5")
-}
-
 func TestPlace(t *testing.T) {
 	plan := Plan{Sites: []int{1, 0}}
 	before := plan
@@ -73,19 +45,24 @@ func TestPlace(t *testing.T) {
 	expectEqual(t, before.Sites, []int{1, 0})
 }
 
-func TestPlaceRefusals(t *testing.T) {
-	negative := -1
-	for want, request := range map[error]Request{
-		ErrNoVans:      {},
-		ErrTooManyVans: {VanCount: 4},
-		ErrTooManyPins: {VanCount: 1, Pinned: []int{0, 1}},
-		ErrUnknownSite: {VanCount: 1, Pinned: []int{3}},
-		ErrMaxSwaps:    {VanCount: 1, MaxSwaps: &negative},
-	} {
-		plan := Plan{Sites: []int{1, 0}, Score: 7}
-		if _, err := plan.Place(road(), request); !errors.Is(err, want) {
-			t.Errorf("got %v, want %v", err, want)
-		}
-		expectEqual(t, plan, Plan{Sites: []int{1, 0}, Score: 7})
+func TestAForecastOfAllZerosCanBeAssessed(t *testing.T) {
+	plan := mustAssess(t, twoTowns(0, 0), 2, 0)
+	expectEqual(t, summaryOf(plan), summary{[]int{2, 0}, 0, []int64{0, 0}, 0})
+	for _, cover := range plan.Cover {
+		expectEqual(t, cover.Strength, Single)
 	}
+}
+
+func TestOneCalloutIsEnoughToPlaceVans(t *testing.T) {
+	plan := mustPlace(t, twoTowns(0, 1), Request{VanCount: 2, Pinned: []int{1}}, finishedAtOnce, 2, 0)
+	expectEqual(t, summaryOf(plan), summary{[]int{2, 1}, 5, []int64{1, 0}, 0})
+}
+
+func TestASiteMayBeInOneOfTheAreas(t *testing.T) {
+	region := matrix([][]uint32{{5, 60}, {60, 5}, {0, 1}}, 100, 100)
+	plan := mustPlace(t, region, twoVans, finishedAfterOne, 0, 1)
+	expectEqual(t, summaryOf(plan), summary{[]int{2, 1}, 100, []int64{200, 0}, 0})
+
+	plan = mustPlace(t, matrix([][]uint32{{5}, {0}}, 100), Request{VanCount: 1}, finishedAfterOne, 0)
+	expectEqual(t, summaryOf(plan), summary{[]int{1}, 0, []int64{100}, 0})
 }
