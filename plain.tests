@@ -65,6 +65,31 @@ pub fn random_sample(edit rng: random.Rng) -> Sample {
   }
 }
 
+// Draws a sample, and fills in just one time for each site that has none.
+pub fn assessable_sample(edit rng: random.Rng) -> Sample {
+  var sample = random_sample(edit rng)
+  for site in sample.sites_without_times() { sample.fill_in_one_time(site, edit rng) }
+  sample
+}
+
+// This also gives the sample one callout if it has none.
+pub fn placeable_sample(edit rng: random.Rng) -> Sample {
+  var sample = assessable_sample(edit rng)
+  if sample.callouts.max() == 0 { sample.callouts[rng.below(sample.callouts.size)] = 1 }
+  sample
+}
+
+pub fn Sample.sites_without_times(self) -> List<Int> {
+  area_count = @callouts.size
+  List
+    .filled_by(@site_count, site => site)
+    .filter(site => area_count > 1 and @times[site * area_count..][..area_count].max() == 0)
+}
+
+pub fn Sample.fill_in_one_time(edit self, site: Int, edit rng: random.Rng) {
+  @times[site * @callouts.size + rng.below(@callouts.size)] = 1
+}
+
 // The same site may come up more than once.
 pub fn Sample.random_sites(self, count: Int, edit rng: random.Rng) -> List<Int> {
   List.filled_by(count, _ => rng.below(@site_count))

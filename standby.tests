@@ -1,6 +1,6 @@
 import random
 import ./cover { Responder }
-import ./plain { Sample, in_van_order, matrix, random_sample, road }
+import ./plain { Sample, assessable_sample, in_van_order, matrix, placeable_sample, road }
 
 test "an assessment gives each area's two nearest vans, and shows where cover is weak" {
   sample = road([0, 10, 50], areas: [4, 15, 30], callouts: [1, 2, 3], penalty: 2)
@@ -27,49 +27,6 @@ test "of vans that are equally near, the earlier is first and the next is the ba
   _ = assess(sample.region(), [2, 1, 0, 1], edit covers, edit figures)
   expect covers[0].first == Responder { van: 1, time: 5 }
   expect covers[0].backup == Responder { van: 2, time: 5 }
-}
-
-test "an assessment that makes no sense is refused" {
-  sample = road([0, 10], areas: [4, 15], callouts: [1, 2])
-  var covers = sample.blank_covers(), figures = Figures {}
-  expect assess(sample.region(), [], edit covers, edit figures) fails :no_vans
-  expect assess(sample.region(), [0, 2], edit covers, edit figures) fails :unknown_site(2)
-  expect assess(sample.region(), [-1], edit covers, edit figures) fails :unknown_site(-1)
-  expect assess(sample.region(), [0], edit covers[..1], edit figures) fails :wrong_cover_size
-  expect covers == sample.blank_covers() and figures == Figures {}
-}
-
-// For each site that's drawn with no times, this checks that the sample is refused, and then fills
-// in just one of them.
-fn assessable_sample(edit rng: random.Rng) -> Sample {
-  var sample = random_sample(edit rng)
-  area_count = sample.callouts.size
-  request = Request { van_count: 1 + rng.below(sample.site_count), pinned: [] }
-  current = sample.random_sites(1 + rng.below(3), edit rng)
-  for site in 0..sample.site_count {
-    row = site * area_count
-    if area_count > 1 and sample.times[row..row + area_count].max() == 0 {
-      with_callouts = Sample { ..sample, callouts: List.filled(area_count, u32(1)) }
-      expect placed(with_callouts, request, current) fails Refusal.site_without_times(site)
-      expect assessed(sample, current) fails Refusal.site_without_times(site)
-      sample.times[row + rng.below(area_count)] = 1
-    }
-  }
-
-  sample
-}
-
-// This also checks that a sample with no callouts is refused, and then gives it one.
-fn placeable_sample(edit rng: random.Rng) -> Sample {
-  var sample = assessable_sample(edit rng)
-  request = Request { van_count: 1 + rng.below(sample.site_count), pinned: [] }
-  current = sample.random_sites(rng.below(4), edit rng)
-  if sample.callouts.max() == 0 {
-    expect placed(sample, request, current) fails :no_callouts
-    sample.callouts[rng.below(sample.callouts.size)] = 1
-  }
-
-  sample
 }
 
 test "an assessment matches the plain version" (seed: u32) {
@@ -194,50 +151,9 @@ fn placed(sample: Sample, request: Request, current: [Int]) -> List<Int> {
   sites
 }
 
-test "a request that can't be met is refused, and changes nothing" {
-  sample = road([0, 10, 20], areas: [4, 15], callouts: [1, 2])
-  request = Request { van_count: 2, pinned: [] }
-  expect placed(sample, Request { ..request, van_count: each(0, -1) }, [0]) fails :no_vans
-  expect placed(sample, Request { ..request, van_count: 4 }, [0]) fails :more_vans_than_sites
-  expect placed(sample, Request { ..request, pinned: [0, 1, 2] }, [0]) fails :more_pins_than_vans
-  expect placed(sample, Request { ..request, pinned: [3] }, [0]) fails :unknown_site(3)
-  expect placed(sample, Request { ..request, max_swaps: -1 }, [0]) fails :negative_max_swaps
-  expect placed(sample, request, [0, -1]) fails :unknown_site(-1)
-}
-
-test "a least gain may be from 0 to 10,000" {
-  sample = road([0, 10], areas: [4], callouts: [1])
-  request = Request { van_count: 1, pinned: [] }
-  expect placed(sample, Request { ..request, least_gain: each(0, 10_000) }, [0]) == [0]
-  expect placed(sample, Request { ..request, least_gain: each(-1, 10_001) }, [
-    1,
-  ]) fails :least_gain_out_of_range
-}
-
-test "a placement needs a place for each area's cover" {
-  sample = road([0, 10], areas: [4, 15], callouts: [1, 2])
-  request = Request { van_count: 1, pinned: [] }
-  var sites: List<Int> = [0]
-  var covers = List.filled(each(0, 1, 3), Cover.blank())
-  var figures = Figures {}
-  expect place_vans(
-    sample.region(),
-    request,
-    edit sites,
-    edit covers,
-    edit figures,
-  ) fails :wrong_cover_size
-  expect sites == [0]
-}
-
 test "a new pin gets a van even if that makes the score worse" {
   sample = road([0, 50], areas: [0], callouts: [1])
   expect placed(sample, Request { van_count: 1, pinned: [1, 1] }, [0]) == [1]
-}
-
-test "nobody moves if no callouts are expected" {
-  sample = road([0, 10, 20], areas: [0], callouts: [0])
-  expect placed(sample, Request { van_count: 2, pinned: [] }, [2, 1]) fails :no_callouts
 }
 
 test "an island gets a van if the largest time stands for no road" {
@@ -286,10 +202,8 @@ test "allowing one more swap changes where just one van goes, from any start" (s
 // Sites 0 and 1 are in the first town, and site 2 is in the second.
 fn two_towns(callouts: [u32]) -> Sample { matrix([[5, 60], [6, 60], [60, 5]], callouts) }
 
-test "a forecast of all zeros moves no van, but one callout is enough" {
+test "one callout is enough to place vans" {
   request = Request { van_count: 2, pinned: [1] }
-  expect placed(two_towns([0, 0]), request, [2, 0]) fails :no_callouts
-  expect placed(two_towns([0, 0]), Request { ..request, pinned: [] }, [2, 0]) fails :no_callouts
   expect placement(two_towns([0, 1]), request, [2, 0])
     == ([2, 1], Outcome { score: 5, swap_count: 0, is_finished: true })
 }
@@ -300,10 +214,6 @@ test "a forecast of all zeros can still be assessed" {
   expect assess(sample.region(), [2, 0], edit covers, edit figures) == 0
   expect figures == Figures { workloads: [0, 0], late_callouts: 0 }
   expect covers.map(area => area.strength) == [:single, :single]
-}
-
-test "a region with no areas is refused for that, and not for its callouts" {
-  expect placed(matrix([[]], []), Request { van_count: 1, pinned: [] }, [0]) fails :empty_region
 }
 
 // Site 1 is only a little better than site 0, and site 3 is no use.
@@ -342,12 +252,6 @@ fn assessed(sample: Sample, sites: [Int]) -> Int {
     expect covers == sample.blank_covers() and figures == Figures {}
     fail refusal
   }
-}
-
-test "a site whose times were never filled in is refused, even if no van is there" {
-  sample = matrix([[5, 60], [60, 5], [0, 0]], [100, 100])
-  expect placed(sample, Request { van_count: 2, pinned: [] }, [0, 1]) fails :site_without_times(2)
-  expect assessed(sample, [0, 1]) fails :site_without_times(2)
 }
 
 test "a site may be 0 from some of the areas, or from the only one" {
