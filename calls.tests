@@ -1,4 +1,4 @@
-// Calls the exports for the tests.
+// Calls the exports for the tests, and gives short names to requests and outcomes.
 
 import ./cover { Cover }
 import ./figures { Figures }
@@ -35,6 +35,21 @@ pub fn assessment(sample: Sample, sites: [Int]) -> Assessment {
   Assessment { score, covers, figures }
 }
 
+pub fn sites_and_outcome(sample: Sample, request: Request, current: [Int]) -> (List<Int>, Outcome) {
+  answer = placement(sample, request, current)
+  (answer.sites, answer.outcome)
+}
+
+// The callouts in the areas that the covers show as backed up.
+pub fn Assessment.backed_up_callouts(self, sample: Sample) -> Int {
+  var total = 0
+  for area, cover in @covers {
+    if cover.strength == :backed_up { total += sample.callouts[area] }
+  }
+
+  total
+}
+
 pub fn vans(
   van_count: Int,
   pinned: [Int] = [],
@@ -42,4 +57,17 @@ pub fn vans(
   least_gain: Int = 0,
 ) -> Request {
   Request { van_count, pinned, max_swaps, least_gain }
+}
+
+pub fn finished(score: Int, swaps: Int) -> Outcome {
+  Outcome { score, swap_count: swaps, is_finished: true }
+}
+
+// The search reached its limit while a swap would still help.
+pub fn stopped(score: Int, swaps: Int) -> Outcome {
+  Outcome { score, swap_count: swaps, is_finished: false }
+}
+
+pub fn held_back(score: Int) -> Outcome {
+  Outcome { score, swap_count: 0, is_finished: false, is_held_back: true }
 }
