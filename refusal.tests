@@ -57,6 +57,14 @@ test "a site whose times were never filled in is refused, even if no van is ther
   expect assessment(sample, [0, 1]) fails :site_without_times(2)
 }
 
+test "a wrong request is named before missing callouts, and those before missing times" {
+  sample = matrix([[5, 60], [0, 0], [0, 0]], [0, 0])
+  expect placement(sample, vans(1, pinned: [3]), [0]) fails :unknown_site(3)
+  expect placement(sample, vans(1), [0]) fails :no_callouts
+  expect assessment(sample, [0]) fails :site_without_times(1)
+  expect placement(Sample { ..sample, callouts: [1, 1] }, vans(1), [0]) fails :site_without_times(1)
+}
+
 test "a random region is refused for each gap in its data" (seed: u32) {
   var rng = random.new(seed)
 

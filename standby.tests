@@ -56,6 +56,21 @@ test "an assessment matches the plain version" (seed: u32) {
 
 // Whole placements
 
+test "a better score can mean more late callouts, unless the penalty is high enough" {
+  sample = matrix([[15, 15], [2, 60]], [110, 10])
+  low = placement(Sample { ..sample, penalty: 2 }, vans(1), [0])
+  expect (low.sites, low.outcome, low.figures.late_callouts) == ([1], finished(1720, swaps: 1), 10)
+  high = placement(Sample { ..sample, penalty: 3 }, vans(1), [0])
+  expect (high.sites, high.outcome, high.figures.late_callouts)
+    == ([0], finished(1800, swaps: 0), 0)
+}
+
+test "a finished plan can be worse than one from other sites" {
+  sample = matrix([[2, 2, 9, 9], [9, 9, 2, 2], [1, 9, 1, 9], [9, 1, 9, 1]], [1, 1, 1, 1])
+  expect sites_and_outcome(sample, vans(2), [0, 1]) == ([0, 1], finished(8, swaps: 0))
+  expect sites_and_outcome(sample, vans(2), []) == ([2, 3], finished(4, swaps: 0))
+}
+
 test "a placement keeps every rule, from any start" (seed: u32) {
   var rng = random.new(seed)
   sample = placeable_sample(edit rng)
@@ -139,6 +154,14 @@ test "backup is counted in callouts, and if that ties too, the lower site is add
   expect sites_and_outcome(even, vans(2), [0]) == ([0, 2], finished(100, swaps: 0))
 }
 
+test "if backup ties too, the earlier van's site is given up" {
+  sample = matrix([[5], [90], [6], [7]], [100])
+  outcome = finished(500, swaps: 0)
+  expect sites_and_outcome(sample, vans(2), [3, 2, 0]) == ([0, 2], outcome)
+  expect sites_and_outcome(sample, vans(2), [2, 3, 0]) == ([0, 3], outcome)
+  expect sites_and_outcome(sample, vans(2, pinned: [1]), [2, 3, 0]) == ([0, 1], outcome)
+}
+
 test "the score comes before backup" {
   sample = matrix([[5, 40], [90, 39], [6, 90]], [100, 1])
   expect sites_and_outcome(sample, vans(2), [0]) == ([0, 1], finished(539, swaps: 0))
@@ -182,6 +205,13 @@ test "in a smaller fleet, only the van whose site is given up changes town" {
   expect placement(far_towns(), vans(2), [0, 1, 2]).sites == [5, 4]
 }
 
+test "new pins are dealt in the order that they're given, even if the vans then cross" {
+  sample = matrix([[1, 60], [60, 1], [2, 60], [60, 2]], [1, 1])
+  outcome = finished(4, swaps: 0)
+  expect sites_and_outcome(sample, vans(2, pinned: [3, 2]), [0, 1]) == ([3, 2], outcome)
+  expect sites_and_outcome(sample, vans(2, pinned: [2, 3]), [0, 1]) == ([2, 3], outcome)
+}
+
 test "allowing one more swap changes where just one van goes, from any start" (seed: u32) {
   var rng = random.new(seed)
   sample = placeable_sample(edit rng)
@@ -222,6 +252,30 @@ test "swaps can be held back with one current site, but not with none" {
   request = vans(2, least_gain: 10_000)
   expect sites_and_outcome(sample, request, []) == ([2, 0], finished(2, swaps: 1))
   expect sites_and_outcome(sample, request, [1]) == ([1, 0], held_back(11))
+}
+
+test "a score of 0 is never held back" {
+  sample = matrix([[0, 9], [9, 0], [5, 5]], [1, 1])
+  request = vans(2, least_gain: 10_000)
+  expect sites_and_outcome(sample, request, [0]) == ([0, 1], finished(0, swaps: 0))
+  expect sites_and_outcome(sample, request, [2]) == ([1, 0], finished(0, swaps: 1))
+}
+
+test "long times may not move the van from a closed site, but taking its row out does" {
+  request = vans(2, least_gain: 50)
+  kept = placement(matrix([[5, 20], [120, 120], [30, 5]], [1000, 1]), request, [0, 1])
+  expect (kept.sites, kept.outcome, kept.figures.late_callouts) == ([0, 1], held_back(5020), 1)
+  gone = placement(matrix([[5, 20], [30, 5]], [1000, 1]), request, [0])
+  expect (gone.sites, gone.outcome, gone.figures.late_callouts)
+    == ([0, 1], finished(5005, swaps: 0), 0)
+}
+
+test "with a busy share, a site that's never used can hold a lone van back" {
+  request = vans(1, least_gain: 200)
+  near = Sample { ..matrix([[20], [19]], [100]), busy_share: 30 }
+  with_far_site = Sample { ..matrix([[20], [19], [120]], [100]), busy_share: 30 }
+  expect sites_and_outcome(near, request, [0]) == ([1], finished(1930, swaps: 1))
+  expect sites_and_outcome(with_far_site, request, [0]) == ([0], held_back(5000))
 }
 
 test "a plan is held back from the first least gain that it falls short of" (seed: u32) {

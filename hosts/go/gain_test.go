@@ -111,6 +111,16 @@ func TestSwapsAreOnlyHeldBackIfThereIsACurrentSite(t *testing.T) {
 	expectEqual(t, summaryOf(plan), summary{[]int{1, 0}, 11, []int64{1, 1}, 0})
 }
 
+func TestAScoreOfZeroIsNeverHeldBack(t *testing.T) {
+	region := matrix([][]uint32{{0, 9}, {9, 0}, {5, 5}}, 1, 1)
+	request := Request{VanCount: 2, LeastGain: 10_000}
+	plan := mustPlace(t, region, request, finishedAtOnce, 0)
+	expectEqual(t, summaryOf(plan), summary{[]int{0, 1}, 0, []int64{1, 1}, 0})
+
+	plan = mustPlace(t, region, request, finishedAfterOne, 2)
+	expectEqual(t, summaryOf(plan), summary{[]int{1, 0}, 0, []int64{1, 1}, 0})
+}
+
 func TestAPinThatHasAVanForcesNoMove(t *testing.T) {
 	request := Request{VanCount: 2, Pinned: []int{0, 0}, LeastGain: 4974}
 	expectEqual(t, mustPlace(t, busyRegion(30), request, heldBack, 2, 0).Sites, []int{2, 0})

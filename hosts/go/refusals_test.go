@@ -152,6 +152,14 @@ func TestASiteWithNoTimesIsRefused(t *testing.T) {
 	expectAssessRefused(t, region, noTimesAt(2), 0, 1)
 }
 
+func TestTheReasonThatIsGivenIfSeveralAreTrue(t *testing.T) {
+	times := [][]uint32{{5, 60}, {0, 0}, {0, 0}}
+	expectPlaceRefused(t, matrix(times, 0, 0), Request{VanCount: 1, Pinned: []int{3}}, unknownSite(3), 0)
+	expectPlaceRefused(t, matrix(times, 0, 0), oneVan, ErrNoCallouts, 0)
+	expectAssessRefused(t, matrix(times, 0, 0), noTimesAt(1), 0)
+	expectPlaceRefused(t, matrix(times, 1, 1), oneVan, noTimesAt(1), 0)
+}
+
 // These are the regions that random_test.go draws, before their gaps are filled in.
 func TestARandomRegionIsRefusedForEachGapInItsData(t *testing.T) {
 	for seed := range int64(2000) {

@@ -32,3 +32,16 @@ func TestBackupSettlesATie(t *testing.T) {
 		expectEqual(t, plan.Score, test.score)
 	}
 }
+
+func TestTheEarlierVansSiteIsGivenUpIfBackupTiesToo(t *testing.T) {
+	region := matrix([][]uint32{{5}, {90}, {6}, {7}}, 100)
+	for _, test := range []struct{ current, pinned, want []int }{
+		{[]int{3, 2, 0}, nil, []int{0, 2}},
+		{[]int{2, 3, 0}, nil, []int{0, 3}},
+		{[]int{2, 3, 0}, []int{1}, []int{0, 1}},
+	} {
+		plan := mustPlace(t, region, Request{VanCount: 2, Pinned: test.pinned}, finishedAtOnce, test.current...)
+		expectEqual(t, plan, plainPlan(region, test.want))
+		expectEqual(t, plan.Score, 500)
+	}
+}
