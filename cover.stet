@@ -35,7 +35,7 @@ pub fn Cover.names(self, van: Int) -> Bool { @first.van == van or @backup?.van =
 // Of two that are equally near, the earlier in the list counts as nearer.
 pub spec fn Cover.is_right(self, region: Region, sites: [Int], area: Int) -> Bool {
   are_nearest_two(@first, @backup, region, sites, area)
-    and @strength == match sites.count(site => region.time(site, area) <= region.target) {
+    and @strength == match region.vans_in_time(sites, area) {
       0 => Strength.late
       1 => Strength.single
       else => Strength.backed_up

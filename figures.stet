@@ -23,7 +23,7 @@ pub spec fn Figures.are_right(self, region: Region, sites: [Int], covers: [Cover
 spec fn late_hundredths(region: Region, sites: [Int], area_count: Int) -> Int {
   range_list(0, area_count).sum(area => {
     callouts = Int(region.callouts.get(area) else 0)
-    match sites.count(site => region.time(site, area) <= region.target) {
+    match region.vans_in_time(sites, area) {
       0 => callouts * 100
       1 => callouts * region.busy_share
       else => 0

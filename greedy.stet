@@ -1,4 +1,4 @@
-// Makes a first plan that meets the request, by adding or giving up one site at a time.
+// Chooses the sites of the forced plan, by adding or giving up one site at a time.
 
 import ./cover { Cover }
 import ./method
@@ -10,11 +10,11 @@ import ./scorer { Scorer }
 import ./ties
 
 // Returns the current and pinned sites, cut down or topped up to the number of vans.
-pub fn starting_sites(scorer: Scorer, request: Request, current: [Int]) -> List<Int> {
+pub fn forced_sites(scorer: Scorer, request: Request, current: [Int]) -> List<Int> {
   spec region = scorer.region
 
   proved require request.is_valid(region) and region.has_sites(current)
-  claim result == method.first_sites(region, request, current)
+  claim result == method.forced_sites(region, request, current)
   claim request.is_met_by(region, result)
   claim if request.is_met_by(region, current) { result == current }
   claim new_count(current + request.pinned, result) <= request.spare_vans(current)

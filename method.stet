@@ -5,30 +5,30 @@ import ./request { Request, distinct }
 
 // The sites once the search has made this many swaps, or none if it would finish in fewer.
 pub spec fn plan(region: Region, request: Request, current: [Int], swap_count: Int) -> [Int]? {
-  after_swaps(region, request.pinned, first_plan(region, request, current), swap_count)
+  after_swaps(region, request.pinned, forced_plan(region, request, current), swap_count)
 }
 
-// The forced plan: the first sites, with each van at its own if that's among them.
-pub spec fn first_plan(region: Region, request: Request, current: [Int]) -> [Int] {
-  sites = first_sites(region, request, current)
+// The plan before any swaps: the forced sites, with each van at its own if that's among them.
+pub spec fn forced_plan(region: Region, request: Request, current: [Int]) -> [Int] {
+  sites = forced_sites(region, request, current)
   after_trades(current, sites, min(current.size, sites.size))
 }
 
 // Each of the first few vans in turn trades for its current site, unless an earlier van shares it.
-pub spec fn after_trades(current: [Int], start: [Int], count: Int) -> [Int] {
-  require count <= min(current.size, start.size)
-  claim result.size == start.size
+pub spec fn after_trades(current: [Int], before: [Int], count: Int) -> [Int] {
+  require count <= min(current.size, before.size)
+  claim result.size == before.size
 
-  if count <= 0 { return start }
+  if count <= 0 { return before }
   van = count - 1
-  sites = after_trades(current, start, van)
+  sites = after_trades(current, before, van)
   if current[..van].has(current[van]) { return sites }
   other = sites.find(current[van]) else return sites
   sites.with_item_at(van, sites[other]).with_item_at(other, sites[van])
 }
 
-// The current and pinned sites, cut down or topped up one site at a time.
-pub spec fn first_sites(region: Region, request: Request, current: [Int]) -> [Int] {
+// The current and pinned sites, cut down or topped up one site at a time, before the vans trade.
+pub spec fn forced_sites(region: Region, request: Request, current: [Int]) -> [Int] {
   sites = distinct(current + request.pinned)
   if sites.size > request.van_count {
     after_removals(region, request.pinned, sites, sites.size - request.van_count)
@@ -37,9 +37,9 @@ pub spec fn first_sites(region: Region, request: Request, current: [Int]) -> [In
   }
 }
 
-pub spec fn after_additions(region: Region, start: [Int], count: Int) -> [Int] {
-  if count <= 0 { return start }
-  sites = after_additions(region, start, count - 1)
+pub spec fn after_additions(region: Region, before: [Int], count: Int) -> [Int] {
+  if count <= 0 { return before }
+  sites = after_additions(region, before, count - 1)
   if best_addition(region, sites) is some(site) { sites + [site] } else { sites }
 }
 
@@ -64,9 +64,9 @@ pub spec fn helps_most(region: Region, sites: [Int], site: Int) -> Bool {
   }
 }
 
-pub spec fn after_removals(region: Region, pinned: [Int], start: [Int], count: Int) -> [Int] {
-  if count <= 0 { return start }
-  sites = after_removals(region, pinned, start, count - 1)
+pub spec fn after_removals(region: Region, pinned: [Int], before: [Int], count: Int) -> [Int] {
+  if count <= 0 { return before }
+  sites = after_removals(region, pinned, before, count - 1)
   if best_removal(region, pinned, sites) is some(van) { sites.without(van) } else { sites }
 }
 
@@ -88,9 +88,9 @@ pub spec fn is_missed_least(region: Region, pinned: [Int], sites: [Int], van: In
 }
 
 // Makes the best swap exactly `count` times. Returns none if the swaps that help run out first.
-pub spec fn after_swaps(region: Region, pinned: [Int], start: [Int], count: Int) -> [Int]? {
-  if count <= 0 { return start }
-  after_best_swap(region, pinned, try after_swaps(region, pinned, start, count - 1))
+pub spec fn after_swaps(region: Region, pinned: [Int], before: [Int], count: Int) -> [Int]? {
+  if count <= 0 { return before }
+  after_best_swap(region, pinned, try after_swaps(region, pinned, before, count - 1))
 }
 
 pub spec fn after_best_swap(region: Region, pinned: [Int], sites: [Int]) -> [Int]? {

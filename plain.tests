@@ -175,7 +175,7 @@ pub fn Sample.free_sites(self, sites: [Int]) -> List<Int> {
   List.filled_by(@site_count, site => site).filter(site => not sites.has(site))
 }
 
-pub fn Sample.greedy(self, van_count: Int, pinned: [Int], current: [Int]) -> List<Int> {
+pub fn Sample.forced_sites(self, van_count: Int, pinned: [Int], current: [Int]) -> List<Int> {
   var sites = List<Int>()
   for site in current + pinned { sites.push_unique(site) }
   while sites.size != van_count {
@@ -215,8 +215,8 @@ pub fn Sample.after_best_swap(self, pinned: [Int], sites: [Int]) -> List<Int>? {
 }
 
 // Makes the best swap until none helps or the limit is reached.
-pub fn Sample.search(self, pinned: [Int], start: [Int], max_swaps: Int?) -> (List<Int>, Outcome) {
-  var sites = copy start, swap_count = 0
+pub fn Sample.search(self, pinned: [Int], forced: [Int], max_swaps: Int?) -> (List<Int>, Outcome) {
+  var sites = copy forced, swap_count = 0
   while @after_best_swap(pinned, sites) is some(better) and max_swaps != swap_count {
     sites = better
     swap_count += 1

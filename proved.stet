@@ -2,7 +2,6 @@
 
 import ./cover { Cover }
 import ./figures { Figures }
-import ./method
 import ./region { Region }
 import ./request { Request }
 import ./standby { place_vans }
@@ -31,11 +30,10 @@ pub fn least_gain_only_holds_back(
   forced = answer(region, Request { ..request, max_swaps: 0 }, current, blank_covers)
 
   // The search never reads the least gain, so the first two calls start and end alike.
-  spec start = method.first_plan(region, request, current)
-  prove swaps.stops_after(region, request, start, free.outcome.swap_count)
+  prove swaps.stops_after(region, request, forced.sites, free.outcome.swap_count)
   if not asked.outcome.is_held_back {
     proof swaps.stops_once(
-      region, request, start, asked.outcome.swap_count, free.outcome.swap_count,
+      region, request, forced.sites, asked.outcome.swap_count, free.outcome.swap_count,
     )
     proof sites_settle_the_rest(region, asked, free)
   } else {

@@ -87,10 +87,10 @@ export fn place_vans(
 
   // Each van starts the search at its own site, unless it has lost that.
   claim if succeeds {
-    positions.are_kept(old sites, method.first_plan(region, request, old sites))
+    positions.are_kept(old sites, method.forced_plan(region, request, old sites))
   }
 
-  // The sites are those of the first plan after exactly as many best swaps as are reported, and
+  // The sites are those of the forced plan after exactly as many best swaps as are reported, and
   // each van goes where its own swaps took it.
   claim if succeeds {
     method.plan(region, request, old sites, result.swap_count) is some(expected)
@@ -98,9 +98,9 @@ export fn place_vans(
       and positions.only_trade_to_stay(old sites, expected, sites)
   }
 
-  // The swaps only improve on the first plan, even if a current site had to be given up.
+  // The swaps only improve on the forced plan, even if a current site had to be given up.
   claim if succeeds {
-    result.score <= region.score(method.first_plan(region, request, old sites))
+    result.score <= region.score(method.forced_plan(region, request, old sites))
   }
 
   // If the current plan would do, nobody is sent anywhere unless the score really improves.
@@ -109,15 +109,15 @@ export fn place_vans(
   }
 
   // The search starts from the forced plan, which has only the moves that the request forces.
-  spec start = method.first_plan(region, request, old sites)
+  spec forced = method.forced_plan(region, request, old sites)
 
   // With any current sites at all, an answer that differs from it gains at least the least gain.
-  claim if succeeds and (old sites).size > 0 and sites != start {
-    10_000 * (region.score(start) - result.score) >= request.least_gain * region.score(start)
+  claim if succeeds and (old sites).size > 0 and sites != forced {
+    10_000 * (region.score(forced) - result.score) >= request.least_gain * region.score(forced)
   }
 
   claim if succeeds and result.is_held_back {
-    sites == start and result.swap_count == 0 and not result.is_finished
+    sites == forced and result.swap_count == 0 and not result.is_finished
   }
 
   claim if succeeds and result.is_held_back and request.is_met_by(region, old sites) {
@@ -128,11 +128,11 @@ export fn place_vans(
     not result.is_held_back
   }
 
-  claim if succeeds and result.swap_count == 0 { sites == start }
+  claim if succeeds and result.swap_count == 0 { sites == forced }
 
   // Unless it's held back, the answer is where the search ends, with the vans in a fixed order.
   claim if succeeds and not result.is_held_back {
-    swaps.stops_after(region, request, start, result.swap_count)
+    swaps.stops_after(region, request, forced, result.swap_count)
       and method.plan(region, request, old sites, result.swap_count) is some(found)
       and sites == method.after_trades(old sites, found, min((old sites).size, found.size))
       and result.score == region.score(found)
@@ -141,13 +141,13 @@ export fn place_vans(
   // It's held back exactly when there are current sites, and the swaps gain too little.
   claim if succeeds {
     every count: Int {
-      if swaps.stops_after(region, request, start, count)
+      if swaps.stops_after(region, request, forced, count)
           and method.plan(region, request, old sites, count) is some(found) {
         result.is_held_back
           == ((old sites).size > 0
             and count > 0
-            and 10_000 * (region.score(start) - region.score(found))
-              < request.least_gain * region.score(start))
+            and 10_000 * (region.score(forced) - region.score(found))
+              < request.least_gain * region.score(forced))
       }
     }
   }
@@ -169,22 +169,22 @@ export fn place_vans(
     }
   }
 
-  var chosen = greedy.starting_sites(scorer, request, sites)
+  var chosen = greedy.forced_sites(scorer, request, sites)
 
   // A swap moves the van at that position, so the sites have to be in the vans' order first.
-  spec first_sites = chosen
+  spec forced_sites = chosen
   positions.keep(sites, edit chosen)
-  proof swaps.order_does_not_matter(region, request, first_sites, chosen)
-  forced = chosen
+  proof swaps.order_does_not_matter(region, request, forced_sites, chosen)
+  forced_plan = chosen
   spec known = sites + request.pinned
   var outcome = swaps.improve(scorer, request, edit chosen)
 
   // The claims can speak of where the search ends, even if that plan is then held back.
   prove every count: Int {
-    not swaps.stops_after(region, request, start, count) or count == outcome.swap_count
+    not swaps.stops_after(region, request, forced, count) or count == outcome.swap_count
   } by {
-    if swaps.stops_after(region, request, start, count) {
-      swaps.stops_once(region, request, start, count, outcome.swap_count)
+    if swaps.stops_after(region, request, forced, count) {
+      swaps.stops_once(region, request, forced, count, outcome.swap_count)
     }
   }
 
@@ -193,14 +193,14 @@ export fn place_vans(
   positions.keep(sites, edit chosen)
   proof swaps.order_does_not_matter(region, request, unordered, chosen)
 
-  // A new site came either from the first plan or from a swap.
+  // A new site came either from the forced plan or from a swap.
   prove positions.new_count(known, unordered) <= request.spare_vans(sites) + outcome.swap_count
 
   if request.least_gain > 0 and sites.size > 0 and outcome.swap_count > 0 {
-    score = cover.assign(scorer, forced, edit covers)
+    score = cover.assign(scorer, forced_plan, edit covers)
     if request.gains_too_little(score, outcome.score) {
-      proof swaps.went_on(region, request.pinned, forced, 0, outcome.swap_count)
-      chosen = forced
+      proof swaps.went_on(region, request.pinned, forced_plan, 0, outcome.swap_count)
+      chosen = forced_plan
       outcome = Outcome { score, swap_count: 0, is_finished: false, is_held_back: true }
     }
   }

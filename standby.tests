@@ -107,7 +107,7 @@ test "a whole placement matches the plain version" (seed: u32) {
   pinned = sample.random_sites(rng.below(van_count.ceil_div(2) + 1), edit rng)
   current = sample.random_sites(each(0, van_count - 1, van_count, van_count + 2), edit rng)
 
-  forced = in_van_order(current, sample.greedy(van_count, pinned, current))
+  forced = in_van_order(current, sample.forced_sites(van_count, pinned, current))
   limits: List<Int?> = [none, 0, 1, 2]
   for max_swaps in limits {
     (sites, outcome) = sample.search(pinned, forced, max_swaps)

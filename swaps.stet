@@ -30,10 +30,10 @@ pub spec fn no_swap_improves(region: Region, pinned: [Int], sites: [Int]) -> Boo
   }
 }
 
-// A search from `start` ends after this many swaps, since none helps or no more are allowed.
-pub spec fn stops_after(region: Region, request: Request, start: [Int], count: Int) -> Bool {
+// The swaps from the forced plan end after this many, since none helps or no more are allowed.
+pub spec fn stops_after(region: Region, request: Request, forced: [Int], count: Int) -> Bool {
   0 <= count <= (request.max_swaps else count)
-    and method.after_swaps(region, request.pinned, start, count) is some(sites)
+    and method.after_swaps(region, request.pinned, forced, count) is some(sites)
     and (request.max_swaps == count or no_swap_improves(region, request.pinned, sites))
 }
 
@@ -215,19 +215,19 @@ proof fn twin_scores_no_worse(
 }
 
 // A search can only end in one place.
-pub proof fn stops_once(region: Region, request: Request, start: [Int], count: Int, other: Int) {
-  require stops_after(region, request, start, count), stops_after(region, request, start, other)
+pub proof fn stops_once(region: Region, request: Request, forced: [Int], count: Int, other: Int) {
+  require stops_after(region, request, forced, count), stops_after(region, request, forced, other)
   claim count == other
 
-  if count < other { went_on(region, request.pinned, start, count, other) }
-  if other < count { went_on(region, request.pinned, start, other, count) }
+  if count < other { went_on(region, request.pinned, forced, count, other) }
+  if other < count { went_on(region, request.pinned, forced, other, count) }
 }
 
 // A search only goes on from a plan that some swap improves.
-pub proof fn went_on(region: Region, pinned: [Int], start: [Int], earlier: Int, later: Int) {
-  require 0 <= earlier < later, method.after_swaps(region, pinned, start, later) is not none
-  claim method.after_swaps(region, pinned, start, earlier) is some(sites)
+pub proof fn went_on(region: Region, pinned: [Int], forced: [Int], earlier: Int, later: Int) {
+  require 0 <= earlier < later, method.after_swaps(region, pinned, forced, later) is not none
+  claim method.after_swaps(region, pinned, forced, earlier) is some(sites)
     and not no_swap_improves(region, pinned, sites)
 
-  if earlier < later - 1 { went_on(region, pinned, start, earlier, later - 1) }
+  if earlier < later - 1 { went_on(region, pinned, forced, earlier, later - 1) }
 }

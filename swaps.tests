@@ -46,10 +46,10 @@ test "a van doesn't move to a site that's only as good" {
 test "the search matches the plain version" (seed: u32) {
   var rng = random.new(seed)
   sample = random_sample(edit rng)
-  start = Set.of(sample.random_sites(1 + rng.below(6), edit rng)).keys()
-  pinned = start.filter(_ => rng.below(4) == 0)
+  forced = Set.of(sample.random_sites(1 + rng.below(6), edit rng)).keys()
+  pinned = forced.filter(_ => rng.below(4) == 0)
   max_swaps: Int? = each(none, 0, 1, 2)
-  expect search(sample, start, pinned, max_swaps) == sample.search(pinned, start, max_swaps)
+  expect search(sample, forced, pinned, max_swaps) == sample.search(pinned, forced, max_swaps)
 }
 
 test "a busy share draws a second van to a busy town" {

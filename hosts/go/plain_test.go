@@ -129,7 +129,7 @@ func bestStep(region Region, choices [][]int) []int {
 	})
 }
 
-func plainStart(region Region, request Request, current []int) (sites []int) {
+func plainForcedSites(region Region, request Request, current []int) (sites []int) {
 	for _, site := range slices.Concat(current, request.Pinned) {
 		if !slices.Contains(sites, site) {
 			sites = append(sites, site)
@@ -167,7 +167,7 @@ func inVanOrder(current, sites []int) []int {
 }
 
 func plainSearch(region Region, request Request, current []int) ([]int, Outcome) {
-	sites := inVanOrder(current, plainStart(region, request, current))
+	sites := inVanOrder(current, plainForcedSites(region, request, current))
 	for swapCount := 0; ; swapCount++ {
 		// Staying put comes first, so it wins a tie.
 		choices := [][]int{sites}
