@@ -171,7 +171,7 @@ These hold for every input to the Stet library, at any busy share. The claims ar
 | region.stet, request.stet, refusal.stet | The inputs, the definition of the score, and the reasons to refuse |
 | scorer.stet, cover.stet | Costs that can't overflow, and each area's nearest two vans |
 | greedy.stet, swaps.stet, moves.stet | The forced plan, the search, and quick scores for their moves |
-| ties.stet | The callouts that are backed up, for sites to add or give up that score the same |
+| ties.stet | The ranking of sites to add or give up: by score, then backup, then order |
 | backups.stet, proofs/backups.stet | The quick scores when there's a busy share, and their lemmas |
 | figures.stet, workloads.stet | The late callouts, and each van's workload |
 | method.stet | The same search, said plainly for the claims |

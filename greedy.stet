@@ -7,7 +7,7 @@ import ./positions { new_count }
 import ./region { Region, Time, more_sites_never_hurt }
 import ./request { Request, distinct, repeats_add_nothing, without_repeats }
 import ./scorer { Scorer }
-import ./ties
+import ./ties { Ranking }
 
 // Returns the current and pinned sites, cut down or topped up to the number of vans.
 pub fn forced_sites(scorer: Scorer, request: Request, current: [Int]) -> List<Int> {
@@ -61,42 +61,39 @@ fn cut_down(scorer: Scorer, request: Request, edit sites: List<Int>) {
     invariant request.allows(region, sites) and sites.size >= request.van_count
 
     _ = cover.assign(scorer, sites, edit covers)
-    scores = moves.scores_without(scorer, sites, covers)
-    counts = ties.vans_in_time(scorer, sites)
-    var least_missed: Int? = none, best_backed_up = 0
-    for van, site in sites {
-      invariant match least_missed {
-        some(best) => 0 <= best < van
-          and not request.pinned.has(sites[best])
-          and best_backed_up == region.backed_up(sites.without(best))
-          and every other in 0..van {
-            request.pinned.has(sites[other])
-              or method.rank(region, sites.without(best), best)
-                <= method.rank(region, sites.without(other), other)
-          }
-        none => every earlier in sites[..van] { request.pinned.has(earlier) }
-      }
-
-      if request.pinned.has(site) { continue }
-      if least_missed is some(best) and scores[best] < scores[van] { continue }
-      backed_up = ties.backed_up_without(scorer, sites, counts, van)
-      if least_missed is some(best)
-          and scores[best] == scores[van]
-          and best_backed_up >= backed_up {
-        continue
-      }
-
-      (least_missed, best_backed_up) = (van, backed_up)
-    }
-
-    // There are more sites than pins, so they can't all be pinned.
-    prove least_missed is not none by {
-      if least_missed is none { pigeonhole(sites, site => site, distinct(request.pinned)) }
-    }
-
-    prove least_missed is some(best) and method.is_missed_least(region, request.pinned, sites, best)
-    _ = sites.remove(least_missed else never)
+    _ = sites.remove(least_missed_van(scorer, request.pinned, sites, covers))
   }
+}
+
+fn least_missed_van(scorer: Scorer, pinned: [Int], sites: [Int], covers: [Cover]) -> Int {
+  spec region = scorer.region
+
+  proved require distinct(pinned).size < sites.size and cover.all_right(covers, region, sites)
+  proved require region.has_sites(sites) and sites.all_distinct(site => site)
+  claim method.is_missed_least(region, pinned, sites, result)
+
+  scores = moves.scores_without(scorer, sites, covers)
+  var ranking = Ranking(scorer, sites, :give_up)
+  for van, site in sites {
+    invariant match ranking.best_choice() {
+      some(best) => 0 <= best < van and not pinned.has(sites[best]) and every other in 0..van {
+        pinned.has(sites[other])
+          or method.rank(region, sites.without(best), best)
+            <= method.rank(region, sites.without(other), other)
+      }
+      none => every earlier in sites[..van] { pinned.has(earlier) }
+    }
+
+    if pinned.has(site) { continue }
+    ranking.offer(van, scores[van])
+  }
+
+  // There are more sites than pins, so they can't all be pinned.
+  prove ranking.best_choice() is not none by {
+    if ranking.best_choice() is none { pigeonhole(sites, site => site, distinct(pinned)) }
+  }
+
+  ranking.best_choice() else never
 }
 
 // Adds whichever free site helps most, until there's one for each van.
@@ -154,39 +151,29 @@ fn most_helpful_site(scorer: Scorer, sites: [Int], waits: [Time], backup_waits: 
   proved require region.has_sites(sites)
   claim 0 <= result < region.site_count and method.helps_most(region, sites, result)
 
-  counts = ties.vans_in_time(scorer, sites)
-  var best_site: Int? = none, best_score = 0, best_backed_up = 0
+  var ranking = Ranking(scorer, sites, :add)
   for site in 0..scorer.region.site_count {
-    invariant match best_site {
-      some(best) => 0 <= best < site
-        and not sites.has(best)
-        and best_score == region.score(sites + [best])
-        and best_backed_up == region.backed_up(sites + [best])
-        and every other in 0..site {
-          sites.has(other)
-            or method.rank(region, sites + [best], best)
-              <= method.rank(region, sites + [other], other)
-        }
+    invariant match ranking.best_choice() {
+      some(best) => 0 <= best < site and not sites.has(best) and every other in 0..site {
+        sites.has(other)
+          or method.rank(region, sites + [best], best)
+            <= method.rank(region, sites + [other], other)
+      }
       none => every earlier in 0..site { sites.has(earlier) }
     }
 
     if sites.has(site) { continue }
-    score = score_with(scorer, sites, waits, backup_waits, site)
-    if best_site is not none and score > best_score { continue }
-    backed_up = ties.backed_up_with(scorer, sites, counts, site)
-    if best_site is none or score < best_score or backed_up > best_backed_up {
-      (best_site, best_score, best_backed_up) = (site, score, backed_up)
-    }
+    ranking.offer(site, score_with(scorer, sites, waits, backup_waits, site))
   }
 
   // The region has more sites than are taken, so one is free.
-  prove best_site is not none by {
-    if best_site is none {
+  prove ranking.best_choice() is not none by {
+    if ranking.best_choice() is none {
       pigeonhole(range_list(0, region.site_count), site => site, sites)
     }
   }
 
-  best_site else never
+  ranking.best_choice() else never
 }
 
 // Returns the score if a van at `site` joins the others.
