@@ -2,10 +2,10 @@
 
 import ./cover { Cover }
 import ./figures { Figures }
+import ./gain { Outcome }
 import ./plain { Sample }
 import ./request { Request }
 import ./standby { assess, place_vans }
-import ./swaps { Outcome }
 
 // Everything that `place_vans` hands back.
 pub data Placement { sites: List<Int>, outcome: Outcome, covers: List<Cover>, figures: Figures }

@@ -4,7 +4,7 @@ import ./cover { Cover }
 import ./method
 import ./moves
 import ./positions { new_count }
-import ./region { Region, Time, more_sites_never_hurt }
+import ./region { Region, Time, more_sites_never_hurt, sharing_needs_a_busy_share }
 import ./request { Request, distinct, repeats_add_nothing, without_repeats }
 import ./scorer { Scorer }
 import ./ties { Ranking }
@@ -18,16 +18,14 @@ pub fn forced_sites(scorer: Scorer, request: Request, current: [Int]) -> List<In
   claim request.is_met_by(region, result)
   claim if request.is_met_by(region, current) { result == current }
   claim new_count(current + request.pinned, result) <= request.spare_vans(current)
-  claim if request.has_room_for(current) {
-    region.score(result) <= region.score(distinct(current))
-  } by {
+  claim if request.has_room_for(current) { request.is_no_worse(region, result, current) } by {
     more_sites_never_hurt(region, distinct(current), result)
-  }
-
-  claim if request.has_room_for(current) {
-    region.score(result) <= region.score(distinct(current + request.pinned))
-  } by {
     more_sites_never_hurt(region, distinct(current + request.pinned), result)
+    if region.busy_share == 0 {
+      sharing_needs_a_busy_share(region, current, distinct(current))
+    }
+
+    if current.all_distinct(site => site) { repeats_add_nothing(current, []) }
   }
 
   var sites = without_repeats(current + request.pinned)

@@ -122,3 +122,8 @@ pub spec fn is_best_swap(region: Region, pinned: [Int], sites: [Int], van: Int, 
       }
     }
 }
+
+// These sites gain at least the request's least gain on the forced plan. Nothing is rounded.
+pub spec fn gains_enough(region: Region, request: Request, forced: [Int], sites: [Int]) -> Bool {
+  10_000 * (region.score(forced) - region.score(sites)) >= request.least_gain * region.score(forced)
+}

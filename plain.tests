@@ -3,8 +3,8 @@
 import random
 import ./cover { Cover, Responder, Strength }
 import ./figures { Figures }
+import ./gain { Outcome }
 import ./region { Region }
-import ./swaps { Outcome }
 
 // Owns the lists that a Region borrows.
 pub data Sample {

@@ -2,10 +2,11 @@
 
 import ./cover { Cover }
 import ./figures { Figures }
+import ./gain { Outcome }
 import ./region { Region }
 import ./request { Request }
 import ./standby { place_vans }
-import ./swaps { Outcome }
+import ./swaps
 
 // Everything that a placement hands back.
 data Answer { sites: List<Int>, covers: List<Cover>, figures: Figures, outcome: Outcome }

@@ -41,9 +41,14 @@ pub spec fn Request.spare_vans(self, sites: [Int]) -> Int {
   max(@van_count - distinct(sites + @pinned).size, 0)
 }
 
-// Going from one score to the other gains less than the least gain. Nothing is rounded.
-pub fn Request.gains_too_little(self, forced_score: Int, new_score: Int) -> Bool {
-  10_000 * (i128(forced_score) - new_score) < i128(@least_gain) * forced_score
+// The sites score no worse than the current ones, each counted once, with or without the pins. Only
+// vans that share a site, and back each other up there, can score better as they are.
+pub spec fn Request.is_no_worse(self, region: Region, sites: [Int], current: [Int]) -> Bool {
+  score = region.score(sites)
+  sharing_may_help = region.busy_share != 0 and not current.all_distinct(site => site)
+  score <= region.score(distinct(current))
+    and score <= region.score(distinct(current + @pinned))
+    and (sharing_may_help or score <= region.score(current))
 }
 
 // The first mention of each site.

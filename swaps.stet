@@ -8,13 +8,14 @@ import ./region { Region, more_sites_never_hurt }
 import ./request { Request }
 import ./scorer { Scorer }
 
-pub data Outcome {
+// Where the swaps led, and the score of the forced plan that they began with.
+pub data Search {
+  sites: List<Int>,
   score: Int,
+  forced_score: Int,
   swap_count: Int,
-  // This is false if a swap would still help: the search reached `max_swaps`, or was held back.
+  // This is false if the search reached `max_swaps` while a swap would still help.
   is_finished: Bool,
-  // The search's swaps gained less than `least_gain`, so only the forced moves were made, if any.
-  is_held_back: Bool = false,
 }
 
 // A move of a van to a site, and the score after it.
@@ -38,47 +39,63 @@ pub spec fn stops_after(region: Region, request: Request, forced: [Int], count: 
 }
 
 // Makes the best swap again and again, until none helps or the request allows no more.
-pub fn improve(scorer: Scorer, request: Request, edit sites: List<Int>) -> Outcome {
+pub fn improve(scorer: Scorer, request: Request, forced: [Int]) -> Search {
   spec region = scorer.region
 
-  proved require request.is_valid(region) and request.is_met_by(region, sites)
-  claim request.is_met_by(region, sites)
-  claim method.after_swaps(region, request.pinned, old sites, result.swap_count) == sites
-  claim result.score == region.score(sites)
-  claim (sites == old sites) == (result.swap_count == 0)
-  claim result.swap_count >= 0 and result.score + result.swap_count <= region.score(old sites)
-  claim moved_count(old sites, sites) <= result.swap_count
+  proved require request.is_valid(region) and request.is_met_by(region, forced)
+  claim request.is_met_by(region, result.sites)
+  claim method.after_swaps(region, request.pinned, forced, result.swap_count) == result.sites
+  claim result.score == region.score(result.sites) and result.forced_score == region.score(forced)
+  claim (result.sites == forced) == (result.swap_count == 0)
+  claim result.swap_count >= 0 and result.score + result.swap_count <= region.score(forced)
+  claim moved_count(forced, result.sites) <= result.swap_count
   claim every known: [Int] {
-    new_count(known, sites) <= new_count(known, old sites) + result.swap_count
+    new_count(known, result.sites) <= new_count(known, forced) + result.swap_count
   }
 
-  claim result.is_finished == no_swap_improves(region, request.pinned, sites)
+  claim result.is_finished == no_swap_improves(region, request.pinned, result.sites)
   claim result.is_finished or request.max_swaps == result.swap_count
   claim if request.max_swaps is some(limit) { result.swap_count <= limit }
-  claim not result.is_held_back
+
+  // These let a caller speak of the search even if it then keeps the forced plan.
+  claim if result.swap_count > 0 { not no_swap_improves(region, request.pinned, forced) } by {
+    went_on(region, request.pinned, forced, 0, result.swap_count)
+  }
+
+  claim every count: Int {
+    stops_after(region, request, forced, count) == (count == result.swap_count)
+  } by {
+    if stops_after(region, request, forced, count) {
+      stops_once(region, request, forced, count, result.swap_count)
+    }
+  }
 
   var covers = List.filled(scorer.region.callouts.size, Cover.blank())
-  var swap_count = 0
+  forced_score = cover.assign(scorer, forced, edit covers)
+  var sites = copy forced, score = forced_score, swap_count = 0
   loop {
     // The search may stop after any swap, so every plan on the way has to be one that would do.
     invariant request.is_met_by(region, sites)
-    invariant method.after_swaps(region, request.pinned, old sites, swap_count) == sites
-
-    // Each swap takes at least 1 off the score, so the count can't overflow.
-    invariant swap_count == 0 or region.score(sites) + swap_count <= Int.max_value()
-    invariant swap_count >= 0 and region.score(sites) + swap_count <= region.score(old sites)
-    invariant moved_count(old sites, sites) <= swap_count
+    invariant method.after_swaps(region, request.pinned, forced, swap_count) == sites
+    invariant cover.all_right(covers, region, sites) and score == region.score(sites)
+    invariant swap_count >= 0 and score + swap_count <= forced_score
+    invariant moved_count(forced, sites) <= swap_count
     decreases region.score(sites)
 
-    score = cover.assign(scorer, sites, edit covers)
     best = best_swap(scorer, request.pinned, sites, covers, score)
-      else return Outcome { score, swap_count, is_finished: true }
+      else return Search { sites, score, forced_score, swap_count, is_finished: true }
 
-    if request.max_swaps == swap_count { return Outcome { score, swap_count, is_finished: false } }
+    if request.max_swaps == swap_count {
+      return Search { sites, score, forced_score, swap_count, is_finished: false }
+    }
+
+    // Each swap takes at least 1 off the score, so the count can't overflow.
+    prove swap_count < forced_score
     prove method.after_best_swap(region, request.pinned, sites)
       == sites.with_item_at(best.van, best.site)
     sites[best.van] = best.site
     swap_count += 1
+    score = cover.assign(scorer, sites, edit covers)
   }
 }
 
@@ -224,7 +241,7 @@ pub proof fn stops_once(region: Region, request: Request, forced: [Int], count: 
 }
 
 // A search only goes on from a plan that some swap improves.
-pub proof fn went_on(region: Region, pinned: [Int], forced: [Int], earlier: Int, later: Int) {
+proof fn went_on(region: Region, pinned: [Int], forced: [Int], earlier: Int, later: Int) {
   require 0 <= earlier < later, method.after_swaps(region, pinned, forced, later) is not none
   claim method.after_swaps(region, pinned, forced, earlier) is some(sites)
     and not no_swap_improves(region, pinned, sites)

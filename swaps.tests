@@ -1,15 +1,18 @@
 import random
+import ./gain { Outcome }
 import ./plain { Sample, random_sample, road }
 
 fn search(
   sample: Sample,
-  take sites: List<Int>,
+  forced: [Int],
   pinned: [Int] = [],
   max_swaps: Int? = none,
 ) -> (List<Int>, Outcome) {
-  request = Request { van_count: sites.size, pinned, max_swaps }
-  outcome = improve(Scorer(sample.region()), request, edit sites)
-  (sites, outcome)
+  request = Request { van_count: forced.size, pinned, max_swaps }
+  Search { sites, score, forced_score, swap_count, is_finished } =
+    improve(Scorer(sample.region()), request, forced)
+  expect forced_score == sample.score(forced)
+  (sites, Outcome { score, swap_count, is_finished })
 }
 
 fn two_towns() -> Sample { road([0, 9, 11, 20], areas: [0, 20], callouts: [1, 2]) }
