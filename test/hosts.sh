@@ -17,3 +17,9 @@ go mod init service
 go mod edit -require standby@v0.0.0 -replace "standby=$package"
 go mod vendor
 go test -mod=vendor .
+
+# The example in README.md has to print what's shown below it.
+readme_block() { sed -n "/^\`\`\`$1\$/,/^\`\`\`\$/p" "$package/../../README.md" | sed '1d;$d'; }
+readme_block go > main.go
+go run -mod=vendor . > printed.txt
+readme_block text | diff - printed.txt
