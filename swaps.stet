@@ -59,6 +59,7 @@ pub fn improve(scorer: Scorer, request: Request, forced: [Int]) -> Search {
 
   // These let a caller speak of the search even if it then keeps the forced plan.
   claim if result.swap_count > 0 { not no_swap_improves(region, request.pinned, forced) } by {
+    // The first swap that was made is one that improves the forced plan.
     went_on(region, request.pinned, forced, 0, result.swap_count)
   }
 
