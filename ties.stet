@@ -10,7 +10,8 @@ pub type Step = add | give_up
 // The score, the negated callouts that are backed up, and the choice. The lowest rank is the best.
 type Rank = (Int, Int, Int)
 
-// Keeps the best of the choices that it's offered for one step.
+// Keeps the best of the choices that it's offered for one step. Its work is inline so that each
+// caller's loop is compiled for its own step, which is quicker when there are few areas.
 pub type Ranking {
   pub readonly scorer: Scorer,
   pub readonly sites: [Int],
@@ -24,7 +25,6 @@ pub type Ranking {
       and rank == method.rank(@scorer.region, @step.sites_after(@sites, rank.2), rank.2)
   }
 
-// This is inline so that each caller's loop is compiled for its own step, which is quicker.
 pub inline fn Ranking.new(scorer: Scorer, sites: [Int], step: Step) -> Ranking {
   proved require scorer.region.has_sites(sites)
 
@@ -32,7 +32,7 @@ pub inline fn Ranking.new(scorer: Scorer, sites: [Int], step: Step) -> Ranking {
 }
 
 // Takes a choice, and the score that it would leave.
-pub fn Ranking.offer(edit self, choice: Int, score: Int) {
+pub inline fn Ranking.offer(edit self, choice: Int, score: Int) {
   proved require @step.has_choice(@scorer.region, @sites, choice)
   proved require score == @scorer.region.score(@step.sites_after(@sites, choice))
 
@@ -49,7 +49,7 @@ pub fn Ranking.best_choice(self) -> Int? {
 }
 
 // Returns the callouts that are backed up once this choice is made.
-fn Ranking.backed_up_after(self, choice: Int) -> Int {
+inline fn Ranking.backed_up_after(self, choice: Int) -> Int {
   spec region = @scorer.region
 
   proved require @step.has_choice(region, @sites, choice)
@@ -73,7 +73,7 @@ fn Ranking.backed_up_after(self, choice: Int) -> Int {
 }
 
 // Returns, for each area, how many of the sites are within the target.
-fn vans_in_time(scorer: Scorer, sites: [Int]) -> List<Int> {
+inline fn vans_in_time(scorer: Scorer, sites: [Int]) -> List<Int> {
   proved require scorer.region.has_sites(sites)
   claim are_counts(result, scorer.region, sites)
 
